@@ -1,0 +1,25 @@
+# Notes
+
+## Open questions
+- **What does a removal move while it's larger than the known pile?** SPEC.md only says that it's
+  flagged. Here it takes all that the pile holds, and is short by the rest. A load that's weighed
+  after it never makes up the difference. The other reading is that it moves nothing.
+- **Does a weight of rock include its phosphate?** Here it does, so 1,000 kg of rock with 300 kg of
+  phosphate has a grade of 30%.
+- **Can the stations' clocks be trusted?** Here they are. Records go by the time of weighing, then by
+  station, then by ticket number. So a removal can be short if another station weighed the load that
+  it needed in the same second.
+
+## Rules that must always hold
+1. No kilogram of rock or of phosphate is made or lost. What leaves one pile reaches the next pile or
+   the shipment, and all that was loaded is in a pile or has been shipped.
+2. A loader takes the pile's blend, to the nearest kilogram. No pile holds less than nothing, or more
+   phosphate than rock.
+3. After a late record, every pile and shipment is exactly what replaying everything from the start
+   would give.
+4. A removal is flagged exactly when it's larger than the pile was at that time, by all the records
+   that have arrived so far.
+5. A late record only rewinds the piles that it affects, and every shipment that it changes is
+   reported.
+6. Stations that have the same records show the same figures, whatever order those arrived in.
+7. No weighing is lost or counted twice, whatever the outages, crashes, and lost or repeated messages.
