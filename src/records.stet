@@ -47,3 +47,9 @@ pub fn Movement.weight(self) -> Kilograms {
 pub fn Movement.shortfall(self, cargo: Ore) -> Kilograms? {
   if cargo.rock < @weight() { @weight() - cargo.rock } else { none }
 }
+
+// Returns what one pile holds after this movement, given what it held before.
+pub fn Movement.applied_to(self, pile: Pile, held: Ore, cargo: Ore) -> Ore {
+  left = if @source() == pile { held.minus(cargo) } else { held }
+  if @target() == pile { left.plus(cargo) } else { left }
+}

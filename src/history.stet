@@ -1,0 +1,79 @@
+// Records in order, with the ore that each one carried and checkpoints of the yard along the way.
+import ./full_replay { carried, contents, exact }
+import ./ore { Ore, no_ore }
+import ./records { Pile, Record }
+import ./yard { Yard }
+
+// The yard as it stood after the first `position` records.
+pub data Checkpoint { position: Size, yard: Yard }
+
+pub type History {
+  pub readonly records: List<Record> = [],
+  pub readonly cargoes: List<Ore> = [],
+  checkpoints: List<Checkpoint> = [],
+}
+  // Each record carried what it does in a full replay.
+  claim @cargoes.size == @records.size
+  claim every i in 0..@records.size {
+    exact(@cargoes[i]) == carried(@records[..i], @records[i].movement)
+  }
+  // No checkpoint is stale.
+  claim every checkpoint in @checkpoints { checkpoint.is_true_of(@records) }
+  claim every j in 0..@checkpoints.size {
+    every i in 0..j { @checkpoints[i].position <= @checkpoints[j].position }
+  }
+
+pub spec fn Checkpoint.is_true_of(self, records: [Record]) -> Bool {
+  @position <= records.size and @yard.is_after(records[..@position])
+}
+
+pub fn History.new() -> History { History {} }
+
+pub fn History.push(edit self, record: Record, cargo: Ore) {
+  proved require exact(cargo) == carried(@records, record.movement)
+  claim @records == old @records + [record]
+
+  @records.push(record)
+  @cargoes.push(cargo)
+}
+
+pub fn History.save_checkpoint(edit self, take yard: Yard) {
+  proved require yard.is_after(@records)
+  claim @records == old @records
+
+  @checkpoints.push(Checkpoint { position: @records.size, yard })
+}
+
+// The start of history, where every pile is empty, counts as a checkpoint.
+fn History.last_checkpoint_position(self) -> Size { @checkpoints.last()?.position else 0 }
+
+pub fn History.since_checkpoint(self) -> [Record] { @records[@last_checkpoint_position()..] }
+
+// Works out what one pile holds at the end, starting from the last checkpoint. It needs no other
+// pile, since what each transfer carried is on record.
+pub fn History.restore_pile(self, pile: Pile) -> Ore {
+  claim exact(result) == contents(@records, pile)
+
+  var held = @checkpoints.last()?.yard.contents(pile) else no_ore
+  for at in @last_checkpoint_position()..@records.size {
+    invariant exact(held) == contents(@records[..at], pile)
+
+    held = @records[at].movement.applied_to(pile, held, @cargoes[at])
+  }
+
+  held
+}
+
+// Works out what every pile holds at the end, starting from the last checkpoint.
+pub fn History.restore_yard(self) -> Yard {
+  claim result.is_after(@records)
+
+  var yard = @checkpoints.last()?.yard else Yard()
+  for at in @last_checkpoint_position()..@records.size {
+    invariant yard.is_after(@records[..at])
+
+    yard.apply(@records[at].movement, @cargoes[at])
+  }
+
+  yard
+}

@@ -1,0 +1,22 @@
+import ./helpers { load, ship, transfer }
+
+test "piles are restored alike wherever the last checkpoint is" {
+  checkpoint_after = each(0..=4)
+  var history = History(), yard = Yard()
+  for record in [
+    load(1, 0, 1000, 200),
+    transfer(2, 0, 1, 500),
+    load(3, 1, 500, 200),
+    ship(4, 1, 100),
+  ] {
+    cargo = yard.cargo(record.movement)
+    yard.apply(record.movement, cargo)
+    history.push(record, cargo)
+    if history.records.size == checkpoint_after { history.save_checkpoint(yard) }
+  }
+
+  expect history.since_checkpoint().size == 4 - checkpoint_after
+  expect history.restore_pile(0) == Ore { rock: 500, phosphate: 100 }
+  expect history.restore_pile(1) == Ore { rock: 900, phosphate: 270 }
+  expect history.restore_yard() == yard
+}
