@@ -4,6 +4,9 @@ import ./ore { Ore, no_ore }
 import ./records { Pile, Record }
 import ./yard { Yard }
 
+// How many records there should be from one checkpoint to the next.
+pub type Interval = Int where it >= 1
+
 // The yard as it stood after the first `position` records.
 pub data Checkpoint { position: Size, yard: Yard }
 
@@ -48,6 +51,10 @@ pub fn History.save_checkpoint(edit self, take yard: Yard) {
 fn History.last_checkpoint_position(self) -> Size { @checkpoints.last()?.position else 0 }
 
 pub fn History.since_checkpoint(self) -> [Record] { @records[@last_checkpoint_position()..] }
+
+pub fn History.is_checkpoint_due(self, interval: Interval) -> Bool {
+  @since_checkpoint().size >= interval
+}
 
 // Works out what one pile holds at the end, starting from the last checkpoint. It needs no other
 // pile, since what each transfer carried is on record.

@@ -1,0 +1,48 @@
+// A slow, plain model of the mine, written from SPEC.md. It sorts the records and replays them all,
+// and calls none of the program's functions.
+import ./ore { Ore }
+import ./records { Record }
+
+pub data Model {
+  records: List<Record>,
+  cargoes: List<Ore>,
+  shortfalls: List<Int>,
+  piles: List<Ore>,
+}
+
+pub fn replay_everything(unsorted: [Record], pile_count: Size) -> Model {
+  records =
+    unsorted.sorted_by(record => (record.stamp.time, record.stamp.station, record.stamp.ticket))
+  var piles = List.filled(pile_count, Ore { rock: 0, phosphate: 0 })
+  var cargoes = List<Ore>(), shortfalls = List<Int>()
+  for record in records {
+    (cargo, shortfall) = match record.movement {
+      :load(_, ore) => (ore, 0)
+      :transfer(from, _, wanted) | :ship(from, wanted) => remove(edit piles[from], wanted)
+    }
+
+    if record.movement is :load(to, _) | :transfer(_, to, _) {
+      piles[to] = Ore {
+        rock: piles[to].rock + cargo.rock,
+        phosphate: piles[to].phosphate + cargo.phosphate,
+      }
+    }
+
+    cargoes.push(cargo)
+    shortfalls.push(shortfall)
+  }
+
+  Model { records, cargoes, shortfalls, piles }
+}
+
+fn remove(edit pile: Ore, wanted: Int) -> (Ore, Int) {
+  rock = min(wanted, pile.rock)
+  var phosphate = 0
+  if pile.rock > 0 {
+    phosphate = pile.phosphate * rock / pile.rock
+    if 2 * (pile.phosphate * rock % pile.rock) >= pile.rock { phosphate += 1 }
+  }
+
+  pile = Ore { rock: pile.rock - rock, phosphate: pile.phosphate - phosphate }
+  (Ore { rock, phosphate }, wanted - rock)
+}
