@@ -26,6 +26,9 @@ pub type History {
     every i in 0..j { @checkpoints[i].position <= @checkpoints[j].position }
   }
 
+// The part of a history that was rewound. Its earliest checkpoint is last, ready to be popped.
+pub data Tail { records: List<Record>, cargoes: List<Ore>, checkpoints: List<Checkpoint> }
+
 pub spec fn Checkpoint.is_true_of(self, records: [Record]) -> Bool {
   @position <= records.size and @yard.is_after(records[..@position])
 }
@@ -45,6 +48,15 @@ pub fn History.save_checkpoint(edit self, take yard: Yard) {
   claim @records == old @records
 
   @checkpoints.push(Checkpoint { position: @records.size, yard })
+}
+
+// Keeps the first `position` records, and returns the rest.
+pub fn History.rewind(edit self, position: Size) -> Tail {
+  require position <= @records.size
+
+  var checkpoints = List<Checkpoint>()
+  while @last_checkpoint_position() > position { checkpoints.push(@checkpoints.pop() else never) }
+  Tail { records: @records.split_off(position), cargoes: @cargoes.split_off(position), checkpoints }
 }
 
 // The start of history, where every pile is empty, counts as a checkpoint.

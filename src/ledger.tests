@@ -1,5 +1,7 @@
+import ./helpers { load, ship, transfer }
 import ./model { Model, replay_everything }
-import ./records { Movement, Stamp }
+import ./records { Movement, Pile, Stamp }
+import ./replay { Revision }
 
 // With so few piles, times and kilograms, records often tie, round, and empty a pile.
 const pile_count = 4
@@ -42,6 +44,110 @@ test "records that arrive in order give the model's figures" (sketches: List<Ske
   expected =
     replay_everything(List.filled_by(sketches.size, at => sketches[at].record(at)), pile_count)
   var ledger = Ledger(3)
-  for record in expected.records { ledger.append(record) }
+  for record in expected.records { expect ledger.merge([record]) is none }
   expect_agreement(ledger, expected)
+}
+
+// The earlier records whose cargo differs between two full replays.
+fn differences(before: Model, after: Model) -> List<Revision> {
+  var revisions = List<Revision>()
+  for at, record in after.records {
+    was = before.cargoes[before.records.find(record) else continue]
+    if was != after.cargoes[at] {
+      revisions.push(Revision { record, was, now: after.cargoes[at] })
+    }
+  }
+
+  revisions
+}
+
+fn piles_named(records: [Record]) -> Set<Pile> {
+  var piles = Set<Pile>()
+  for record in records {
+    match record.movement {
+      :load(pile, _) | :ship(pile, _) => piles.extend([pile])
+      :transfer(from, to, _) => piles.extend([from, to])
+    }
+  }
+
+  piles
+}
+
+test "partial replay matches the model, reports each change, and rewinds no other pile" (
+  batches: List<List<Sketch>>,
+) {
+  var ledger = Ledger(each(1, 2, 5, 1000)), before = replay_everything([], pile_count)
+  for batch in batches {
+    arrivals = List.filled_by(batch.size, at => batch[at].record(before.records.size + at))
+    after = replay_everything(before.records + arrivals, pile_count)
+    late = arrivals.filter(arrival => before.records.any(known => arrival.stamp < known.stamp))
+    outcome = ledger.merge(arrivals)
+    expect_agreement(ledger, after)
+    expect (outcome is none) == late.is_empty()
+    if outcome is some(done) {
+      expect done.late == late.size
+      expect done.revisions == differences(before, after)
+      expect done.piles == piles_named(late + done.revisions.map(revision => revision.record))
+      on_those_piles = before.records.count(record => done.piles.has_any(piles_named([record])))
+      expect done.revisions.size <= done.replayed <= on_those_piles
+    }
+
+    before = after
+  }
+}
+
+fn ledger_of(records: [Record], interval: Interval = 10) -> Ledger {
+  var ledger = Ledger(interval)
+  expect ledger.merge(records) is none
+  ledger
+}
+
+fn Ledger.merge_late(edit self, record: Record) -> Replay {
+  @merge([record]) else panic("it wasn't late")
+}
+
+test "a late load changes the grade of a shipment two transfers away" {
+  shipment = ship(40, 2, 100)
+  var ledger =
+    ledger_of([load(10, 0, 1000, 200), transfer(20, 0, 1, 500), transfer(30, 1, 2, 200), shipment])
+  done = ledger.merge_late(load(15, 0, 1000, 400))
+  expect done.revisions.last() == Revision {
+    record: shipment,
+    was: Ore { rock: 100, phosphate: 20 },
+    now: Ore { rock: 100, phosphate: 30 },
+  }
+}
+
+test "a short removal is made up by earlier loads, never by later ones" {
+  shipment = ship(20, 0, 1000)
+  var ledger = ledger_of([load(10, 0, 600, 60), shipment, load(30, 0, 5000, 500)])
+  expect shipment.movement.shortfall(ledger.history.cargoes[1]) == 400
+  expect shipment.movement.shortfall(ledger.merge_late(load(11, 0, 300, 30)).revisions[0].now)
+    == 100
+  expect shipment.movement.shortfall(ledger.merge_late(load(12, 0, 100, 10)).revisions[0].now)
+    is none
+
+  // A late removal can make it short again.
+  expect shipment.movement.shortfall(ledger.merge_late(ship(13, 0, 250)).revisions[0].now) == 250
+}
+
+test "replay starts at the last checkpoint, and leaves other piles alone" {
+  var ledger = ledger_of(List.filled_by(1000, at => load(2 * at, at % 2, 100, 30)))
+  done = ledger.merge_late(load(2 * 985 + 1, 0, 100, 10))
+
+  // The checkpoint is after 980 records, and half of the last 20 are on the pile.
+  expect done.replayed == 10
+  expect done.piles.keys() == [0]
+}
+
+test "a pile that was emptied isn't replayed past its next checkpoint" {
+  var ledger = ledger_of([load(10, 0, 100, 30), ship(20, 0, 5000)])
+  _ = ledger.merge(List.filled_by(998, at => load(30 + at, 0, 100, 30)))
+  expect ledger.merge_late(load(15, 0, 100, 10)).replayed == 10
+}
+
+test "a long run of late records gets checkpoints of its own" {
+  var ledger = ledger_of([load(5000, 0, 100, 30)])
+  _ = ledger.merge(List.filled_by(1000, at => load(2 * at, 0, 100, 30)))
+  expect ledger.merge_late(load(2 * 995 + 1, 0, 100, 10)).replayed == 11
 }

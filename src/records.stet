@@ -35,6 +35,10 @@ pub fn Movement.target(self) -> Pile? {
   }
 }
 
+pub fn Movement.touches(self, is_chosen: fn(Pile) -> Bool) -> Bool {
+  (@source() is some(from) and is_chosen(from)) or (@target() is some(to) and is_chosen(to))
+}
+
 // The weight of rock that the scale showed.
 pub fn Movement.weight(self) -> Kilograms {
   match self {

@@ -1,0 +1,129 @@
+// Partial replay. History is rewound to the first late record and then put back in order. Only the
+// piles that a change has reached are recomputed, and every other record keeps the cargo it had.
+import ./history { History, Interval }
+import ./ore { Ore }
+import ./records { Movement, Pile, Record }
+import ./yard { Yard }
+
+// A transfer or a shipment whose cargo was changed by a late record.
+pub data Revision { record: Record, was: Ore, now: Ore }
+
+// What it took to fit in some late records.
+pub data Replay {
+  late: Size,
+  known: Size,                     // How many records there were already.
+  replayed: Size = 0,              // How many of those were applied to a pile again.
+  piles: Set<Pile> = Set(),        // The piles that were rewound.
+  revisions: List<Revision> = [],  // These are in the order of their records.
+}
+
+// `affected` has the new contents of each pile that may differ from what it held at this point in
+// the old history. A pile joins it when a change reaches it, and leaves at a checkpoint that it
+// matches.
+type Replayer { affected: Map<Pile, Ore> = Map(), outcome: Replay }
+
+// Fits `late`, which is in order, into the history, and brings `yard` up to date.
+pub fn insert_late(
+  edit history: History,
+  edit yard: Yard,
+  late: [Record],
+  interval: Interval,
+) -> Replay {
+  require late.size > 0
+
+  var replayer = Replayer { outcome: Replay { late: late.size, known: history.records.size } }
+  start = history.records.partition_point(record => record.stamp <= late[0].stamp)
+  var tail = history.rewind(start), next_late: Size = 0, next_old: Size = 0
+  while next_late < late.size or next_old < tail.records.size {
+    if goes_first(late[next_late..], tail.records[next_old..]) {
+      replayer.add_late(edit history, late[next_late])
+      next_late += 1
+      if history.is_checkpoint_due(interval) { history.save_checkpoint(history.restore_yard()) }
+    } else {
+      replayer.put_back(edit history, tail.records[next_old], tail.cargoes[next_old])
+      next_old += 1
+      if tail.checkpoints.last()?.position == start + next_old {
+        var checkpoint = tail.checkpoints.pop() else never
+        replayer.correct(edit checkpoint.yard)
+        history.save_checkpoint(checkpoint.yard)
+      }
+    }
+  }
+
+  replayer.correct(edit yard)
+  replayer.outcome
+}
+
+// Whether the next record in order is the first of `late`, and not the first of `known`.
+fn goes_first(late: [Record], known: [Record]) -> Bool {
+  known.is_empty() or (not late.is_empty() and late[0].stamp < known[0].stamp)
+}
+
+fn Replayer.add_late(edit self, edit history: History, record: Record) {
+  movement = record.movement
+  if movement.source() is some(from) { @rewind_pile(history, from) }
+  if movement.target() is some(to) { @rewind_pile(history, to) }
+  cargo = match movement {
+    :load(_, ore) => ore
+    :transfer(from, _, wanted) | :ship(from, wanted) => @affected[from].scoop(wanted)
+  }
+
+  @apply(movement, cargo)
+  history.push(record, cargo)
+}
+
+// Puts back a record that used to carry `was`. A transfer only spreads the change to its target if
+// its cargo is now different.
+fn Replayer.put_back(edit self, edit history: History, record: Record, was: Ore) {
+  movement = record.movement
+  var now = was
+  if movement.source() is some(from) and @affected.get(from) is some(held) {
+    now = held.scoop(movement.weight())
+  }
+
+  if now != was {
+    @outcome.revisions.push(Revision { record, was, now })
+    if movement.target() is some(to) { @rewind_pile(history, to) }
+  }
+
+  if @is_affected(movement) {
+    @outcome.replayed += 1
+    @apply(movement, now)
+  }
+
+  history.push(record, now)
+}
+
+// Starts to follow a pile, from the last checkpoint.
+fn Replayer.rewind_pile(edit self, history: History, pile: Pile) {
+  if @affected.has(pile) { return }
+
+  // A record that touches another affected pile has been counted already.
+  @outcome.replayed += history.since_checkpoint().count(record => {
+    record.movement.touches(other => other == pile) and not @is_affected(record.movement)
+  })
+
+  @outcome.piles.add(pile)
+  @affected[pile] = history.restore_pile(pile)
+}
+
+fn Replayer.is_affected(self, movement: Movement) -> Bool {
+  movement.touches(pile => @affected.has(pile))
+}
+
+fn Replayer.apply(edit self, movement: Movement, cargo: Ore) {
+  if movement.source() is some(from) and @affected.get(from) is some(held) {
+    @affected[from] = held.minus(cargo)
+  }
+
+  if movement.target() is some(to) and @affected.get(to) is some(held) {
+    @affected[to] = held.plus(cargo)
+  }
+}
+
+// Corrects a yard that was saved at this point in the old history, and stops following the piles
+// that it had right.
+fn Replayer.correct(edit self, edit yard: Yard) {
+  @affected.retain((pile, held) => yard.contents(pile) != held)
+  for pile, held in @affected { yard.set(pile, held) }
+}
