@@ -13,6 +13,8 @@ pub fn Ledger.new(interval: Interval) -> Ledger {
   Ledger { history: History(), yard: Yard(), interval }
 }
 
+pub fn Ledger.size(self) -> Size { @history.records.size }
+
 // Adds records that the ledger doesn't have yet, in any order. Returns what had to be replayed, or
 // none if they all come after the records that it had.
 pub fn Ledger.merge(edit self, arrivals: [Record]) -> Replay? {

@@ -16,22 +16,42 @@ pub data Message { from: Station, to: Station, body: Body }
 // What a node sends in response to an event, and what it had to replay.
 pub data Reaction { messages: List<Message> = [], replay: Replay? = none }
 
-pub type Node {
+// All that survives a crash. A record is in the journal before the node uses it or sends it on.
+pub type Disk {
   station: Station,
-  pub readonly journal: Journal,
-  pub readonly ledger: Ledger,
-  polls: Size = 0,
+  journal: Journal,
+  snapshot: Ledger,         // A recent copy of the ledger, with its checkpoints.
+  snapshot_counts: Counts,  // What the journal held when that was saved.
 }
 
+pub type Node { disk: Disk, pub readonly ledger: Ledger, polls: Size = 0 }
+
+// Where a restarted node found its records, and what it replayed to put them together.
+pub data Recovery { from_snapshot: Size, from_journal: Size, replay: Replay? }
+
 pub fn Node.new(station: Station, station_count: Size, interval: Interval) -> Node {
-  Node { station, journal: Journal(station_count), ledger: Ledger(interval) }
+  journal = Journal(station_count)
+  disk = Disk { station, journal, snapshot: Ledger(interval), snapshot_counts: journal.counts() }
+  Node { disk, ledger: Ledger(interval) }
 }
+
+pub fn Node.crash(take self) -> Disk { @disk }
+
+pub fn Disk.restart(take self) -> (Node, Recovery) {
+  var ledger = @snapshot
+  unsaved = @journal.beyond(@snapshot_counts)
+  replay = ledger.merge(unsaved)
+  recovery = Recovery { from_snapshot: @snapshot.size(), from_journal: unsaved.size, replay }
+  (Node { disk: self, ledger }, recovery)
+}
+
+pub fn Node.counts(self) -> Counts { @disk.journal.counts() }
 
 // Gives a weighing the station's next ticket number.
 pub fn Node.weigh(edit self, time: Time, movement: Movement) -> (Record, Reaction) {
-  stamp = Stamp { time, station: @station, ticket: @journal.counts()[@station] + 1 }
+  stamp = Stamp { time, station: @disk.station, ticket: @counts()[@disk.station] + 1 }
   record = Record { stamp, movement }
-  messages = @peers().map(peer => Message { from: @station, to: peer, body: :records([record]) })
+  messages = @peers().map(peer => @message(peer, :records([record])))
   (record, Reaction { messages, replay: @learn([record]) })
 }
 
@@ -39,9 +59,9 @@ pub fn Node.receive(edit self, message: Message) -> Reaction {
   match message.body {
     :records(records) => Reaction { replay: @learn(records) }
     :request(counts) => {
-      lacking = @journal.beyond(counts)
+      lacking = @disk.journal.beyond(counts)
       if lacking.is_empty() { return Reaction {} }
-      Reaction { messages: [Message { from: @station, to: message.from, body: :records(lacking) }] }
+      Reaction { messages: [@message(message.from, :records(lacking))] }
     }
   }
 }
@@ -50,22 +70,36 @@ pub fn Node.receive(edit self, message: Message) -> Reaction {
 pub fn Node.poll(edit self) -> Message? {
   peers = @peers()
   if peers.is_empty() { return none }
-  peer = peers[(@station + @polls) % peers.size]
+  peer = peers[(@disk.station + @polls) % peers.size]
   @polls += 1
-  Message { from: @station, to: peer, body: :request(@journal.counts()) }
+  @message(peer, :request(@counts()))
+}
+
+fn Node.message(self, to: Station, take body: Body) -> Message {
+  Message { from: @disk.station, to, body }
 }
 
 fn Node.peers(self) -> List<Station> {
   List
-    .filled_by(@journal.station_count(), station => Station(station))
-    .filter(station => station != @station)
+    .filled_by(@disk.journal.station_count(), station => Station(station))
+    .filter(station => station != @disk.station)
 }
 
 fn Node.learn(edit self, records: [Record]) -> Replay? {
   var accepted = List<Record>()
   for record in records {
-    if @journal.accept(record) { accepted.push(record) }
+    if @disk.journal.accept(record) { accepted.push(record) }
   }
 
-  @ledger.merge(accepted)
+  replay = @ledger.merge(accepted)
+  if is_snapshot_due(@disk.snapshot.size(), @ledger.size()) {
+    @disk.snapshot = @ledger
+    @disk.snapshot_counts = @counts()
+  }
+
+  replay
 }
+
+// A snapshot copies the whole ledger, so waiting until that has grown by a quarter keeps the cost
+// of all the snapshots in proportion to the number of records.
+fn is_snapshot_due(saved: Size, known: Size) -> Bool { known - saved >= max(saved / 4, 4) }

@@ -4,14 +4,14 @@ const truckload = Ore { rock: 1000, phosphate: 300 }
 
 fn Node.receive_all(edit self, messages: [Message]) {
   for message in messages {
-    if message.to == @station { _ = @receive(message) }
+    if message.to == @disk.station { _ = @receive(message) }
   }
 }
 
 // Polls until it's this peer's turn, and delivers its answer.
 fn Node.catch_up_with(edit self, edit peer: Node) {
   for _ in @peers() {
-    if @poll() is some(request) and request.to == peer.station {
+    if @poll() is some(request) and request.to == peer.disk.station {
       @receive_all(peer.receive(request).messages)
     }
   }
@@ -45,4 +45,27 @@ test "a node on its own sends nothing" {
   var pit = Node(0, 1, 4)
   expect pit.weigh(10, :load(0, truckload)).1.messages.is_empty()
   expect pit.poll() is none
+}
+
+test "a restart gives the same figures, and never reuses a ticket number" {
+  weighings = each(0..40)
+  var pit = Node(0, 1, 4)
+  for at in 0..weighings {
+    // The times jump about, so some records are earlier than the snapshot's newest.
+    _ = pit.weigh(
+      at * 7 % 11,
+      if at % 3 == 0 { :ship(0, 1700) } else { :load(0, Ore { rock: 1000, phosphate: at }) },
+    )
+  }
+
+  before = pit.ledger
+  (node, recovery) = pit.crash().restart()
+  expect node.ledger.history.records == before.history.records
+  expect node.ledger.history.cargoes == before.history.cargoes
+  expect node.ledger.yard.contents(0) == before.yard.contents(0)
+  expect recovery.from_snapshot + recovery.from_journal == weighings
+  expect recovery.from_journal <= max(weighings / 5, 3)
+
+  pit = node
+  expect pit.weigh(99, :ship(0, 1)).0.stamp.ticket == weighings + 1
 }
