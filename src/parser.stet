@@ -1,0 +1,135 @@
+// Reads a scenario file. README.md describes the format.
+import ./ore { Kilograms, Ore }
+import ./records { Movement, Pile, Time }
+import ./scenario { Action, Control, Mine, Scenario, Step }
+
+pub table Problem  | message: Str {
+  no_stations      | "expected `stations NAME...`"
+  no_piles         | "expected `piles NAME...`"
+  repeated_name    | "a name is listed twice"
+  unprintable_name | "a name has a control character in it"
+  bad_step         | "expected a time, a station and an action"
+  bad_time         | "expected a time such as 08:30 or 08:30:15"
+  unknown_station  | "that station isn't on the `stations` line"
+  unknown_pile     | "that pile isn't on the `piles` line"
+  bad_action       | "expected `load PILE KG PHOSPHATE_KG`, `transfer FROM TO KG`, `ship PILE KG`, disconnect, reconnect, crash, restart or show"
+  bad_weight       | "expected whole kilograms, from 0 to 2^63 - 1"
+  too_rich         | "a load can't have more phosphate than rock"
+  too_much_rock    | "the loads add up to more than 2^63 - 1 kg"
+  same_pile        | "a transfer needs two different piles"
+  weighed_later    | "a ticket can't be keyed in before it's weighed"
+}
+
+pub data InvalidLine { line_number: Int, problem: Problem }
+
+// Gives each name's number.
+type Names = Map<Text, Size>
+
+type Parser {
+  stations: Names = Map(),
+  piles: Names = Map(),
+  steps: List<Step> = [],
+  loaded: Int = 0,
+}
+
+pub fn parse(text: Str) -> Scenario {
+  var parser = Parser {}
+  lines = text.trim_prefix("\u{feff}").lines()
+  for index, line in lines {
+    words = line.cut('#').0.words().list()
+    if words.is_empty() { continue }
+    parser.read_line(words) catch problem { fail InvalidLine { line_number: index + 1, problem } }
+  }
+
+  if parser.piles.is_empty() {
+    problem: Problem = if parser.stations.is_empty() { :no_stations } else { :no_piles }
+    fail InvalidLine { line_number: lines.size + 1, problem }
+  }
+
+  mine = Mine { stations: parser.stations.keys(), piles: parser.piles.keys() }
+  Scenario { mine, steps: parser.steps }
+}
+
+fn Parser.read_line(edit self, words: [Str]) {
+  if @stations.is_empty() {
+    if words is not ["stations", _, ..] { fail Problem.no_stations }
+    @stations = parse_names(words[1..])
+  } else if @piles.is_empty() {
+    if words is not ["piles", _, ..] { fail Problem.no_piles }
+    @piles = parse_names(words[1..])
+  } else {
+    step = @step(words)
+
+    // No pile or total can exceed all that was loaded, so this keeps every sum of ore in range.
+    if step.action is :weigh(_, :load(_, ore)) {
+      @loaded = @loaded.checked_add(ore.rock) else fail Problem.too_much_rock
+    }
+
+    @steps.push(step)
+  }
+}
+
+fn parse_names(words: [Str]) -> Names {
+  var names = Names()
+  for number, name in words {
+    if name.char_list().any(c => c.is_unsafe_to_print()) { fail Problem.unprintable_name }
+    if names.has(name) { fail Problem.repeated_name }
+    names[name] = number
+  }
+
+  names
+}
+
+fn Parser.step(self, words: [Str]) -> Step {
+  [time_word, station_name, _, ..] = words else fail Problem.bad_step
+  time = parse_time(time_word) else fail Problem.bad_time
+  station = @stations.get(station_name) else fail Problem.unknown_station
+  Step { time, station, action: @action(words[2..], time) }
+}
+
+fn Parser.action(self, words: [Str], now: Time) -> Action {
+  if words is [word] and Control.from_name(word) is some(control) { return :control(control) }
+  ["weighed", time_word] = words.last_items(2) else return :weigh(now, @movement(words))
+
+  // Without a colon, the words are a pile that's called "weighed" and a weight.
+  if not time_word.has(':') { return :weigh(now, @movement(words)) }
+  weighed_at = parse_time(time_word) else fail Problem.bad_time
+  if weighed_at > now { fail Problem.weighed_later }
+  :weigh(weighed_at, @movement(words[..words.size - 2]))
+}
+
+fn Parser.movement(self, words: [Str]) -> Movement {
+  match words {
+    ["load", to, rock, phosphate] => :load(@pile(to), parse_ore(rock, phosphate))
+    ["transfer", from, to, _] if from == to => fail Problem.same_pile
+    ["transfer", from, to, rock] => :transfer(@pile(from), @pile(to), parse_weight(rock))
+    ["ship", from, rock] => :ship(@pile(from), parse_weight(rock))
+    else => fail Problem.bad_action
+  }
+}
+
+fn Parser.pile(self, name: Str) -> Pile { @piles.get(name) else fail Problem.unknown_pile }
+
+fn parse_weight(word: Str) -> Kilograms { word.parse_digits(10) else fail Problem.bad_weight }
+
+fn parse_ore(rock_word: Str, phosphate_word: Str) -> Ore {
+  rock = parse_weight(rock_word)
+  phosphate = parse_weight(phosphate_word)
+  if phosphate > rock { fail Problem.too_rich }
+  Ore { rock, phosphate }
+}
+
+// The hours have to fit in 32 bits, which leaves the simulated clock plenty of room to run on.
+fn parse_time(word: Str) -> Time? {
+  (hours_part, rest) = word.cut(':')
+  (minutes_part, seconds_part) = (try rest).cut(':')
+  hours = try u32.of(try hours_part.parse_digits(10))
+  minutes = try parse_sixtieths(minutes_part)
+  seconds = try parse_sixtieths(seconds_part else "00")
+  Int(hours) * 3600 + minutes * 60 + seconds
+}
+
+fn parse_sixtieths(digits: Str) -> Int? {
+  number = try digits.parse_digits(10)
+  if digits.size == 2 and number < 60 { number } else { none }
+}

@@ -1,0 +1,65 @@
+const header = "stations pit port\npiles north weighed\n"
+
+test "every kind of line is read" {
+  text = """
+    # A comment, and then a blank line.
+
+    8:00 pit load north 1000 300  # Another comment.
+    08:00:05 pit transfer north weighed 400
+    25:10 port ship north 7 weighed 24:00
+    00:00 port crash
+    """
+  expect parse(header + text) == Scenario {
+    mine: Mine { stations: ["pit", "port"], piles: ["north", "weighed"] },
+    steps: [
+      Step {
+        time: 28_800,
+        station: 0,
+        action: :weigh(28_800, :load(0, Ore { rock: 1000, phosphate: 300 })),
+      },
+      Step { time: 28_805, station: 0, action: :weigh(28_805, :transfer(0, 1, 400)) },
+      Step { time: 90_600, station: 1, action: :weigh(86_400, :ship(0, 7)) },
+      Step { time: 0, station: 1, action: :control(:crash) },
+    ],
+  }
+}
+
+test "a file from Windows is read" {
+  expect parse("\u{feff}stations a\r\npiles b\r\n").mine == Mine { stations: ["a"], piles: ["b"] }
+}
+
+test "the stations and the piles come first" {
+  expect parse("") fails InvalidLine { line_number: 1, problem: :no_stations }
+  expect parse("stations\n") fails InvalidLine { line_number: 1, problem: :no_stations }
+  expect parse("stations a\n") fails InvalidLine { line_number: 2, problem: :no_piles }
+  expect parse("stations a\n08:00 a show") fails InvalidLine { line_number: 2, problem: :no_piles }
+  expect parse("stations a a") fails InvalidLine { line_number: 1, problem: :repeated_name }
+  expect parse("stations a\u{1b}") fails InvalidLine { line_number: 1, problem: :unprintable_name }
+}
+
+fn problem_with(lines: Str) -> Problem? {
+  _ = parse(header + lines) catch e { return e.problem }
+  none
+}
+
+test "a step that makes no sense is refused" {
+  expect problem_with("08:00 pit") == :bad_step
+  expect problem_with(
+    "{each("8", "8:5", "08:60", "-1:00", "1:00:00:00", "1:00:", "4294967296:00")} pit show"
+  ) == :bad_time
+  expect problem_with("08:00 mill show") == :unknown_station
+  expect problem_with("08:00 pit {each("dance", "show all", "ship north", "crash weighed 07:00")}")
+    == :bad_action
+  expect problem_with("08:00 pit ship south 1") == :unknown_pile
+  expect problem_with("08:00 pit ship north {each("-1", "1.5", "9223372036854775808")}")
+    == :bad_weight
+  expect problem_with("08:00 pit load north 10 11") == :too_rich
+  expect problem_with("08:00 pit transfer north north 1") == :same_pile
+  expect problem_with("08:00 pit ship north 1 weighed 08:00:01") == :weighed_later
+}
+
+test "the loads may add up to the largest number, and no more" {
+  largest = "08:00 pit load north 9223372036854775807 0\n"
+  expect problem_with(largest) is none
+  expect problem_with(largest + "09:00 pit load weighed 1 0") == :too_much_rock
+}
