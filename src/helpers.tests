@@ -1,7 +1,10 @@
-// Short ways to write records. Each has its time as its ticket number.
+// Ways to write and generate records, and to compare a ledger with the model.
+import ./ledger { Ledger }
+import ./model { Model }
 import ./ore { Kilograms, Ore }
 import ./records { Movement, Pile, Record, Stamp }
 
+// Each of these has its time as its ticket number.
 fn record_at(time: Size, movement: Movement) -> Record {
   Record { stamp: Stamp { time, station: 0, ticket: time }, movement }
 }
@@ -16,4 +19,41 @@ pub fn transfer(time: Size, from: Pile, to: Pile, rock: Kilograms) -> Record {
 
 pub fn ship(time: Size, pile: Pile, rock: Kilograms) -> Record {
   record_at(time, :ship(pile, rock))
+}
+
+// With so few piles, times and kilograms, records often tie, round, and empty a pile.
+pub const pile_count = 4
+pub type SmallPile = Int where 0 <= it < pile_count
+pub type Small = Int where 0 <= it <= 20
+pub type Kind = load | transfer | ship
+
+pub data Sketch {
+  time: Small,
+  station: SmallPile,
+  kind: Kind,
+  from: SmallPile,
+  to: SmallPile,
+  waste: Small,
+  phosphate: Small,
+}
+
+pub fn Sketch.record(self, ticket: Size) -> Record {
+  rock = @waste + @phosphate
+  movement: Movement = match @kind {
+    :load => :load(@to, Ore { rock, phosphate: @phosphate })
+    :transfer => :transfer(@from, @to, rock)
+    :ship => :ship(@from, rock)
+  }
+
+  Record { stamp: Stamp { time: @time, station: @station, ticket }, movement }
+}
+
+pub fn expect_agreement(ledger: Ledger, expected: Model) {
+  expect ledger.history.records == expected.records
+  expect ledger.history.cargoes == expected.cargoes
+  for pile, ore in expected.piles { expect ledger.yard.contents(pile) == ore }
+  for at, record in expected.records {
+    flag = if expected.shortfalls[at] > 0 { some(expected.shortfalls[at]) } else { none }
+    expect record.movement.shortfall(ledger.history.cargoes[at]) == flag
+  }
 }

@@ -50,6 +50,11 @@ pub fn History.save_checkpoint(edit self, take yard: Yard) {
   @checkpoints.push(Checkpoint { position: @records.size, yard })
 }
 
+pub fn History.cargo_of(self, record: Record) -> Ore? {
+  at = @records.partition_point(other => other.stamp < record.stamp)
+  if @records.get(at) == record { @cargoes[at] } else { none }
+}
+
 // Keeps the first `position` records, and returns the rest.
 pub fn History.rewind(edit self, position: Size) -> Tail {
   require position <= @records.size

@@ -1,0 +1,97 @@
+import ./helpers { Sketch, Small, SmallPile, expect_agreement, pile_count }
+import ./model { replay_everything }
+import ./parser
+import ./records { Stamp }
+import ./scenario { Control, Mine }
+
+const calm = Settings {
+  seed: 1,
+  faults: Faults { loss: 0, repeats: 0, max_delay: 0 },
+  checkpoint_interval: 2,
+}
+
+const rough = Faults { loss: 50, repeats: 50, max_delay: 200 }
+
+type Plan = weigh(Sketch, keyed_in_after: Small) | control(time: Small, station: SmallPile, Control)
+
+// A generated time stands for half a minute, so that polls come between the steps.
+fn Plan.step(self) -> Step {
+  match self {
+    :weigh(sketch, wait) => Step {
+      time: 30 * (sketch.time + wait),
+      station: sketch.station,
+      action: :weigh(30 * sketch.time, sketch.record(0).movement),
+    }
+    :control(time, station, control) => Step { time: 30 * time, station, action: :control(control) }
+  }
+}
+
+// Each station numbers its weighings in the order that they reach it.
+fn tickets_for(steps: [Step]) -> List<Record> {
+  var records = List<Record>()
+  for step in steps.sorted_by(step => step.time) {
+    :weigh(time, movement) = step.action else continue
+    ticket = 1 + records.count(record => record.stamp.station == step.station)
+    records.push(Record { stamp: Stamp { time, station: step.station, ticket }, movement })
+  }
+
+  records
+}
+
+test "whatever fails, every station ends with the model's figures for every weighing" (
+  plans: List<Plan>,
+  seed: Int,
+) {
+  steps = plans.map(plan => plan.step())
+  mine = Mine { stations: ["a", "b", "c", "d"], piles: ["e", "f", "g", "h"] }
+  var simulation = Simulation(
+    Scenario { mine, steps },
+    Settings { ..calm, seed, faults: each(calm.faults, rough) },
+  )
+  simulation.run(_ => {})
+  expected = replay_everything(tickets_for(steps), pile_count)
+  for station in 0..4 {
+    expect_agreement(simulation.ledger(station) else panic("it's still down"), expected)
+  }
+}
+
+// Returns the rock in the pile at each `show`, and then at port when all is over.
+fn rock_shown(steps: Str, settings: Settings = calm) -> List<Int?> {
+  var simulation = Simulation(parser.parse("stations pit port\npiles north\n{steps}"), settings)
+  var shown = List<Int?>()
+  simulation.run(event => {
+    if event.happening is :shown(yard) { shown.push(yard?.contents(0).rock) }
+  })
+
+  shown.push(simulation.ledger(1)?.yard.contents(0).rock)
+  shown
+}
+
+test "a disconnected station keeps weighing, and the others hear when it's back" {
+  steps = """
+    08:00 pit disconnect
+    08:10 pit load north 100 30
+    09:00 pit show
+    09:00 port show
+    09:00 pit reconnect
+    09:02 port show
+    """
+  expect rock_shown(steps) == [100, 0, 100, 100]
+}
+
+test "a crash loses neither an unsent weighing nor one that's made while the node is down" {
+  steps = """
+    08:00 pit disconnect
+    08:10 pit load north 100 30
+    08:10 pit crash
+    08:20 pit load north 50 10
+    08:30 pit show
+    """
+  expect rock_shown(steps) == [none, 150]
+}
+
+test "the worst network and the latest time still come to an end" {
+  faults = Faults { loss: 99, repeats: 100, max_delay: u32.max_value() }
+  steps = "00:00 pit load north 100 30\n4294967295:59:59 pit load north 1 1"
+  expect rock_shown(steps, Settings { ..calm, faults }) == [101]
+}
