@@ -1,0 +1,82 @@
+// Words the events of a simulation as they happen.
+import ./node { Recovery }
+import ./ore { Ore }
+import ./records { Movement, Stamp, Station }
+import ./replay { Replay, Revision }
+import ./scenario { Mine, time_text }
+import ./simulation { Event }
+import ./yard { Yard }
+
+pub fn lines(mine: Mine, event: Event) -> List<Text> {
+  sentences: List<Text> = match event.happening {
+    :weighed(record, cargo) => [
+      "{ticket_name(mine, record.stamp)} {movement_text(mine, record.movement)}: {cargo_text(record.movement, cargo)}",
+    ]
+    :put_on_paper(movement) => ["is down, so a {movement_text(mine, movement)} waits on paper"]
+    :replayed(replay) => replay_sentences(mine, event.station, replay)
+    :disconnected => ["is disconnected"]
+    :reconnected => ["is reconnected"]
+    :crashed => ["crashes"]
+    :restarted(recovery) => [recovery_text(recovery)]
+    :shown(some(yard)) => pile_sentences(mine, yard)
+    :shown(none) => ["is down, and has nothing to show"]
+  }
+
+  sentences.map(sentence => "{time_text(event.time)} [{mine.stations[event.station]}] {sentence}")
+}
+
+pub fn ticket_name(mine: Mine, stamp: Stamp) -> Text {
+  "{mine.stations[stamp.station]}#{stamp.ticket}"
+}
+
+pub fn movement_text(mine: Mine, movement: Movement) -> Text {
+  match movement {
+    :load(to, _) => "load onto {mine.piles[to]}"
+    :transfer(from, to, _) => "transfer from {mine.piles[from]} to {mine.piles[to]}"
+    :ship(from, _) => "shipment from {mine.piles[from]}"
+  }
+}
+
+fn ore_text(ore: Ore) -> Text {
+  if ore.rock == 0 { "nothing" } else { "{ore.rock.with_commas()} kg at {ore.grade()}" }
+}
+
+fn cargo_text(movement: Movement, cargo: Ore) -> Text {
+  shortfall = movement.shortfall(cargo) else return ore_text(cargo)
+  "{ore_text(cargo)} (SHORT by {shortfall.with_commas()} kg)"
+}
+
+// Every station makes the same revisions in the end, so each announces only those of its own
+// tickets.
+fn replay_sentences(mine: Mine, station: Station, replay: Replay) -> List<Text> {
+  late = replay.late.with_noun("late record")
+  piles = replay.piles.keys().map(pile => mine.piles[pile]).join(", ")
+  replayed = "{replay.replayed.with_commas()} of {replay.known.with_noun("record")}"
+  var sentences: List<Text> = ["gets {late}, rewinds {piles} and replays {replayed}"]
+  for revision in replay.revisions {
+    if revision.record.stamp.station == station { sentences.push(revision_text(mine, revision)) }
+  }
+
+  sentences
+}
+
+// A change of a few kilograms doesn't show in the grade, so this gives the phosphate's change too.
+fn revision_text(mine: Mine, revision: Revision) -> Text {
+  Revision { record, was, now } = revision
+  change = now.phosphate - was.phosphate
+  sign = if change < 0 { "" } else { "+" }
+  cargoes = "from {cargo_text(record.movement, was)} to {cargo_text(record.movement, now)}"
+  "revises {ticket_name(mine, record.stamp)} {cargoes}, {sign}{change.with_commas()} kg phosphate"
+}
+
+fn recovery_text(recovery: Recovery) -> Text {
+  saved = recovery.from_snapshot.with_noun("record")
+  "restarts with {saved} from its snapshot and {recovery.from_journal.with_commas()} from its journal"
+}
+
+fn pile_sentences(mine: Mine, yard: Yard) -> List<Text> {
+  List.filled_by(
+    mine.piles.size,
+    pile => "sees {ore_text(yard.contents(pile))} in {mine.piles[pile]}",
+  )
+}
