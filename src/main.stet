@@ -7,6 +7,8 @@ import ./network { Faults, LossPercent, Percent }
 import ./parser
 import ./scenario { Scenario }
 import ./simulation { Settings, Simulation }
+import ./summary
+import ./tally { Tally }
 import ./timeline
 
 // Simulates the weighing stations of a phosphate mine, through outages, crashes and late records.
@@ -16,13 +18,14 @@ data Options {
   repeats: Percent = 5,             // the percentage of messages that arrive twice
   delay: u32 = 20,                  // the most seconds that a message takes
   checkpoint_every: Interval = 16,  // the records between checkpoints
+  quiet: Bool,                      // print the summary without the timeline
   command: Command,
 }
 
 type Command =
   | run(file: cli.FileOrDash)  // simulate the scenario in a file, or in standard input for -
 
-Options is cli.Cli { command as "COMMAND" }
+Options is cli.Cli { quiet as "-q --quiet", command as "COMMAND" }
 
 fn Options.settings(self) -> Settings {
   faults = Faults { loss: @loss, repeats: @repeats, max_delay: @delay }
@@ -40,11 +43,17 @@ fn read_scenario(file: cli.FileOrDash) -> Scenario {
 }
 
 fn simulate(scenario: Scenario, options: Options) -> u8 {
-  var simulation = Simulation(scenario, options.settings())
+  mine = scenario.mine
+  var simulation = Simulation(scenario, options.settings()), tally = Tally(mine.stations.size)
   simulation.run(event => {
-    for line in timeline.lines(scenario.mine, event) { Console.print(line) }
+    tally.note(event)
+    if options.quiet { return }
+    for line in timeline.lines(mine, event) { Console.print(line) }
   })
 
+  ledger = simulation.ledger(0) else panic("every station is up when a simulation ends")
+  if not options.quiet { Console.print("") }
+  Console.print(summary.text(mine, ledger, tally, simulation.network.traffic))
   0
 }
 

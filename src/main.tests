@@ -16,6 +16,28 @@ test "the example prints what's kept beside it, from a file or from standard inp
   })
 }
 
+test "--quiet prints just the summary" with scenarios {
+  (_, after_timeline) = example_output.cut_bytes("\n\n")
+  with_tool(() => {
+    expect run_command("run example -q").stdout.bytes == after_timeline
+  })
+}
+
+test "the heaviest weights are moved and printed exactly" with scenarios {
+  input = """
+    stations a b
+    piles x y
+    02:00 b transfer x y 9223372036854775806
+    03:00 b ship y 9223372036854775807
+    04:00 a load x 9223372036854775807 9223372036854775806 weighed 01:00
+    """
+  with_tool(() => {
+    outcome = run_command("run -", input: input)
+    expect outcome.exit_code == 0
+    expect outcome.stdout.contains("(SHORT by 1 kg), +9,223,372,036,854,775,805 kg phosphate")
+  })
+}
+
 fn refusal(message: Str) -> CommandResult {
   CommandResult { exit_code: 2, stderr: "stockpile: {message}\n" }
 }

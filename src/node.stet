@@ -29,6 +29,8 @@ pub type Node { disk: Disk, pub readonly ledger: Ledger, polls: Size = 0 }
 // Where a restarted node found its records, and what it replayed to put them together.
 pub data Recovery { from_snapshot: Size, from_journal: Size, replay: Replay? }
 
+pub fn Recovery.replayed(self) -> Int { @from_journal + (@replay?.replayed else 0) }
+
 pub fn Node.new(station: Station, station_count: Size, interval: Interval) -> Node {
   journal = Journal(station_count)
   disk = Disk { station, journal, snapshot: Ledger(interval), snapshot_counts: journal.counts() }

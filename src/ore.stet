@@ -38,9 +38,9 @@ pub fn Ore.scoop(self, wanted: Kilograms) -> Ore {
   Ore { rock: wanted, phosphate }
 }
 
-// Returns the share of phosphate, such as "27.50%", or "-" if there's no rock.
+// Returns the share of phosphate, such as "27.50%", or "n/a" if there's no rock.
 pub fn Ore.grade(self) -> Text {
-  if @rock == 0 { return "-" }
+  if @rock == 0 { return "n/a" }
   hundredths = 10_000.mul_div(@phosphate, @rock, :half_up) else never
   "{hundredths / 100}.{(hundredths % 100).zero_pad(2)}%"
 }

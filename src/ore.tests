@@ -25,5 +25,5 @@ test "grades have two decimals" {
   expect Ore { rock: 3, phosphate: 2 }.grade() == "66.67%"
   expect Ore { rock: 10_000, phosphate: 5 }.grade() == "0.05%"
   expect Ore { rock: 7, phosphate: 7 }.grade() == "100.00%"
-  expect no_ore.grade() == "-"
+  expect no_ore.grade() == "n/a"
 }

@@ -70,8 +70,8 @@ fn revision_text(mine: Mine, revision: Revision) -> Text {
 }
 
 fn recovery_text(recovery: Recovery) -> Text {
-  saved = recovery.from_snapshot.with_noun("record")
-  "restarts with {saved} from its snapshot and {recovery.from_journal.with_commas()} from its journal"
+  known = (recovery.from_snapshot + recovery.from_journal).with_noun("record")
+  "restarts from its snapshot, and replays {recovery.replayed().with_commas()} of {known}"
 }
 
 fn pile_sentences(mine: Mine, yard: Yard) -> List<Text> {

@@ -1,0 +1,129 @@
+// The tables that are printed when a simulation has ended.
+import unicode { format_table }
+import ./history { History }
+import ./ledger { Ledger }
+import ./ore { Ore, no_ore }
+import ./records { Record }
+import ./scenario { Mine, time_text }
+import ./tally { Tally }
+import ./timeline { movement_text, ticket_name }
+import ./network { Traffic }
+
+pub fn text(mine: Mine, ledger: Ledger, tally: Tally, traffic: Traffic) -> Text {
+  sections = [
+    piles(mine, ledger),
+    revised_shipments(mine, ledger.history, tally),
+    short_removals(mine, ledger.history),
+    efforts(mine, tally),
+    messages(traffic),
+    balance(mine, ledger),
+  ]
+  sections.join("\n")
+}
+
+// The first `text_columns` are aligned left, and the numbers after them right.
+fn section(title: Str, headings: List<Text>, text_columns: Size, rows: [List<Text>]) -> Text {
+  if rows.is_empty() { return "{title}: none\n" }
+  alignments =
+    List.filled_by(headings.size, at => if at < text_columns { unicode.Align.left } else { :right })
+  "{title}\n{format_table([headings] + rows, alignments)}"
+}
+
+fn ore_row(label: Str, ore: Ore) -> List<Text> {
+  [label, ore.rock.with_commas(), ore.phosphate.with_commas(), ore.grade()]
+}
+
+fn ticket_cells(mine: Mine, record: Record) -> List<Text> {
+  [
+    ticket_name(mine, record.stamp),
+    time_text(record.stamp.time),
+    movement_text(mine, record.movement),
+  ]
+}
+
+fn piles(mine: Mine, ledger: Ledger) -> Text {
+  rows =
+    List.filled_by(mine.piles.size, pile => ore_row(mine.piles[pile], ledger.yard.contents(pile)))
+  section("Piles", ["pile", "rock kg", "phosphate kg", "grade"], 1, rows)
+}
+
+fn revised_shipments(mine: Mine, history: History, tally: Tally) -> Text {
+  var rows = List<List<Text>>()
+  for at, record in history.records {
+    ticket = tally.tickets[record.stamp]
+    if record.movement is not :ship(_, _) or ticket.revisions == 0 { continue }
+    (was, now) = (ticket.first_estimate, history.cargoes[at])
+    figures: List<Text> = [
+      change_text(was.rock.with_commas(), now.rock.with_commas()),
+      change_text(was.phosphate.with_commas(), now.phosphate.with_commas()),
+      change_text(was.grade(), now.grade()),
+      ticket.revisions.with_commas(),
+    ]
+    rows.push(ticket_cells(mine, record) + figures)
+  }
+
+  headings: List<Text> = [
+    "ticket", "weighed", "movement", "rock kg", "phosphate kg", "grade", "revisions",
+  ]
+  section("Revised shipments", headings, 3, rows)
+}
+
+fn change_text(was: Str, now: Str) -> Text {
+  if was == now { now } else { "{was} -> {now}" }
+}
+
+fn short_removals(mine: Mine, history: History) -> Text {
+  var rows = List<List<Text>>()
+  for at, record in history.records {
+    shortfall = record.movement.shortfall(history.cargoes[at]) else continue
+    rows.push(
+      ticket_cells(mine, record) + [record.movement.weight().with_commas(), shortfall.with_commas()]
+    )
+  }
+
+  section(
+    "Removals still larger than their pile",
+    ["ticket", "weighed", "movement", "on the scale kg", "short by kg"],
+    3,
+    rows,
+  )
+}
+
+fn efforts(mine: Mine, tally: Tally) -> Text {
+  var rows = List<List<Text>>()
+  for station, effort in tally.efforts {
+    counts = [
+      effort.late_records,
+      effort.rewinds,
+      effort.crashes,
+      effort.replayed,
+      effort.from_start,
+    ]
+    rows.push([mine.stations[station]] + counts.map(count => count.with_commas()))
+  }
+
+  headings: List<Text> = [
+    "station", "late records", "rewinds", "crashes", "records replayed", "if from the start",
+  ]
+  section("History replayed", headings, 1, rows)
+}
+
+fn messages(traffic: Traffic) -> Text {
+  Traffic { sent, repeated, lost } = traffic
+  "Messages: {sent.with_commas()} sent, {repeated.with_commas()} repeated, {lost.with_commas()} lost\n"
+}
+
+fn balance(mine: Mine, ledger: Ledger) -> Text {
+  var loaded = no_ore, shipped = no_ore, in_piles = no_ore
+  for at, record in ledger.history.records {
+    match record.movement {
+      :load(_, ore) => loaded = loaded.plus(ore)
+      :ship(_, _) => shipped = shipped.plus(ledger.history.cargoes[at])
+      :transfer(_, _, _) => {}
+    }
+  }
+
+  for pile in 0..mine.piles.size { in_piles = in_piles.plus(ledger.yard.contents(pile)) }
+  rows = [ore_row("loaded", loaded), ore_row("shipped", shipped), ore_row("in piles", in_piles)]
+  section("Balance", ["ore", "rock kg", "phosphate kg", "grade"], 1, rows)
+}
