@@ -53,3 +53,4 @@ loaded    150,000        40,000  26.67%
 shipped   125,000        33,063  26.45%
 in piles   25,000         6,937  27.75%
 
+Every station matches a replay of 9 records from the start.

@@ -2,10 +2,11 @@
 import cli
 import io
 import system
+import ./audit
 import ./history { Interval }
 import ./network { Faults, LossPercent, Percent }
 import ./parser
-import ./scenario { Scenario }
+import ./scenario { Mine, Scenario }
 import ./simulation { Settings, Simulation }
 import ./summary
 import ./tally { Tally }
@@ -54,6 +55,20 @@ fn simulate(scenario: Scenario, options: Options) -> u8 {
   ledger = simulation.ledger(0) else panic("every station is up when a simulation ends")
   if not options.quiet { Console.print("") }
   Console.print(summary.text(mine, ledger, tally, simulation.network.traffic))
+  report_audit(mine, simulation, tally)
+}
+
+fn report_audit(mine: Mine, simulation: Simulation, tally: Tally) -> u8 {
+  weighings = tally.tickets.map((_, ticket) => ticket.record)
+  disagreeing = audit.disagreeing_stations(mine, simulation, weighings)
+  if not disagreeing.is_empty() {
+    names = disagreeing.map(station => mine.stations[station]).join(", ")
+    return io.report(1, "stockpile: these stations differ from a full replay: {names}")
+  }
+
+  Console.print(
+    "Every station matches a replay of {weighings.size.with_noun("record")} from the start."
+  )
   0
 }
 

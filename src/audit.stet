@@ -1,0 +1,33 @@
+// Compares each station's final figures with a replay of every weighing from the start.
+import ./ledger { Ledger }
+import ./records { Record, Station }
+import ./scenario { Mine }
+import ./simulation { Simulation }
+
+// Returns the stations that are down, or whose figures differ.
+pub fn disagreeing_stations(
+  mine: Mine,
+  simulation: Simulation,
+  weighings: [Record],
+) -> List<Station> {
+  // Nothing is late for an empty ledger, so this uses no checkpoint and no partial replay.
+  var expected = Ledger(Int.max_value())
+  _ = expected.merge(weighings)
+
+  var disagreeing = List<Station>()
+  for station in 0..mine.stations.size {
+    agrees =
+      simulation.ledger(station) is some(ledger) and have_same_figures(mine, ledger, expected)
+    if not agrees { disagreeing.push(station) }
+  }
+
+  disagreeing
+}
+
+fn have_same_figures(mine: Mine, a: Ledger, b: Ledger) -> Bool {
+  for pile in 0..mine.piles.size {
+    if a.yard.contents(pile) != b.yard.contents(pile) { return false }
+  }
+
+  a.history.records == b.history.records and a.history.cargoes == b.history.cargoes
+}
