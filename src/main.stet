@@ -3,6 +3,7 @@ import cli
 import io
 import system
 import ./audit
+import ./generator { PileCount, StationCount }
 import ./history { Interval }
 import ./network { Faults, LossPercent, Percent }
 import ./parser
@@ -25,6 +26,14 @@ data Options {
 
 type Command =
   | run(file: cli.FileOrDash)  // simulate the scenario in a file, or in standard input for -
+  | random(RandomOptions)      // make up a scenario and simulate it
+
+data RandomOptions {
+  stations: StationCount = 3,  // how many weighing stations there are
+  piles: PileCount = 6,        // how many piles there are
+  weighings: Size = 100,       // how many loads, transfers and shipments there are
+  print_scenario: Bool,        // print the scenario as a file for `run`, and don't simulate it
+}
 
 Options is cli.Cli { quiet as "-q --quiet", command as "COMMAND" }
 
@@ -81,6 +90,12 @@ fn main() -> u8 {
       }
 
       simulate(scenario, options)
+    }
+    :random(wanted) => {
+      scenario = generator.generate(options.seed, wanted.stations, wanted.piles, wanted.weighings)
+      if not wanted.print_scenario { return simulate(scenario, options) }
+      for line in scenario.lines() { Console.print(line) }
+      0
     }
   }
 }

@@ -38,6 +38,17 @@ test "the heaviest weights are moved and printed exactly" with scenarios {
   })
 }
 
+test "a random run passes its audit, and its printed scenario repeats it" (seed: Int)
+    with scenarios {
+  with_tool(() => {
+    direct = run_command("random --weighings 40 --seed {seed}")
+    scenario = run_command("random --weighings 40 --seed {seed} --print-scenario").stdout
+    expect direct.exit_code == 0
+    expect direct.stdout.ends_with("Every station matches a replay of 40 records from the start.\n")
+    expect run_command("run - --seed {seed}", input: scenario) == direct
+  })
+}
+
 fn refusal(message: Str) -> CommandResult {
   CommandResult { exit_code: 2, stderr: "stockpile: {message}\n" }
 }

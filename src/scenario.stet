@@ -19,3 +19,28 @@ pub data Scenario { mine: Mine, steps: List<Step> }
 pub fn time_text(time: Time) -> Text {
   "{(time / 3600).zero_pad(2)}:{(time / 60 % 60).zero_pad(2)}:{(time % 60).zero_pad(2)}"
 }
+
+// Writes the scenario as the lines of a file that `parser.parse` reads.
+pub fn Scenario.lines(self) -> List<Text> {
+  header: List<Text> = ["stations {@mine.stations.join(" ")}", "piles {@mine.piles.join(" ")}"]
+  header + @steps.map(step => step.line(@mine))
+}
+
+fn Step.line(self, mine: Mine) -> Text {
+  action: Text = match @action {
+    :control(control) => control.name
+    :weigh(weighed_at, movement) if weighed_at == @time => movement_words(mine, movement)
+    :weigh(weighed_at, movement) =>
+      "{movement_words(mine, movement)} weighed {time_text(weighed_at)}"
+  }
+
+  "{time_text(@time)} {mine.stations[@station]} {action}"
+}
+
+fn movement_words(mine: Mine, movement: Movement) -> Text {
+  match movement {
+    :load(to, ore) => "load {mine.piles[to]} {ore.rock} {ore.phosphate}"
+    :transfer(from, to, rock) => "transfer {mine.piles[from]} {mine.piles[to]} {rock}"
+    :ship(from, rock) => "ship {mine.piles[from]} {rock}"
+  }
+}
