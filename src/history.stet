@@ -58,6 +58,10 @@ pub fn History.cargo_of(self, record: Record) -> Ore? {
 // Keeps the first `position` records, and returns the rest.
 pub fn History.rewind(edit self, position: Size) -> Tail {
   require position <= @records.size
+  claim @records == (old @records)[..position]
+  claim result.records == (old @records)[position..]
+  claim result.cargoes == (old @cargoes)[position..]
+  claim every checkpoint in result.checkpoints { checkpoint.is_true_of(old @records) }
 
   var checkpoints = List<Checkpoint>()
   while @last_checkpoint_position() > position { checkpoints.push(@checkpoints.pop() else never) }

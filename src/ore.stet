@@ -1,4 +1,5 @@
 // Amounts of ore in whole kilograms, and how a loader divides one.
+import ./full_replay { exact, share }
 
 pub type Kilograms = Int where it >= 0
 
@@ -25,6 +26,7 @@ pub fn Ore.contains(self, part: Ore) -> Bool {
 // Returns what a loader gets when it asks this pile for `wanted` kilograms of rock.
 pub fn Ore.scoop(self, wanted: Kilograms) -> Ore {
   claim never panics
+  claim exact(result) == share(exact(self), wanted)
   claim result.rock == min(wanted, @rock)
 
   // The scoop has the pile's grade, to within half a kilogram of phosphate.

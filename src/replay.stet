@@ -1,5 +1,6 @@
 // Partial replay. History is rewound to the first late record and then put back in order. Only the
 // piles that a change has reached are recomputed, and every other record keeps the cargo it had.
+import ./full_replay { carried, changed, contents, exact }
 import ./history { History, Interval }
 import ./ore { Ore }
 import ./records { Movement, Pile, Record }
@@ -22,6 +23,15 @@ pub data Replay {
 // matches.
 type Replayer { affected: Map<Pile, Ore> = Map(), outcome: Replay }
 
+// Whether `affected` has the right contents after `records`, and every other pile holds just what
+// it did after `before`, which is the same part of history without the late records.
+spec fn Replayer.accounts_for(self, records: [Record], before: [Record]) -> Bool {
+  every pile: Pile {
+    contents(records, pile)
+      == if @affected.get(pile) is some(held) { exact(held) } else { contents(before, pile) }
+  }
+}
+
 // Fits `late`, which is in order, into the history, and brings `yard` up to date.
 pub fn insert_late(
   edit history: History,
@@ -30,17 +40,29 @@ pub fn insert_late(
   interval: Interval,
 ) -> Replay {
   require late.size > 0
+  proved require yard.is_after(history.records)
+  claim yard.is_after(history.records)
 
+  spec before = history.records
   var replayer = Replayer { outcome: Replay { late: late.size, known: history.records.size } }
   start = history.records.partition_point(record => record.stamp <= late[0].stamp)
   var tail = history.rewind(start), next_late: Size = 0, next_old: Size = 0
   while next_late < late.size or next_old < tail.records.size {
+    invariant next_late <= late.size and next_old <= tail.records.size
+    invariant replayer.accounts_for(history.records, before[..start + next_old])
+    invariant every checkpoint in tail.checkpoints { checkpoint.is_true_of(before) }
+
     if goes_first(late[next_late..], tail.records[next_old..]) {
-      replayer.add_late(edit history, late[next_late])
+      replayer.add_late(edit history, late[next_late], proof_only(before[..start + next_old]))
       next_late += 1
       if history.is_checkpoint_due(interval) { history.save_checkpoint(history.restore_yard()) }
     } else {
-      replayer.put_back(edit history, tail.records[next_old], tail.cargoes[next_old])
+      replayer.put_back(
+        edit history,
+        tail.records[next_old],
+        tail.cargoes[next_old],
+        proof_only(before[..start + next_old]),
+      )
       next_old += 1
       if tail.checkpoints.last()?.position == start + next_old {
         var checkpoint = tail.checkpoints.pop() else never
@@ -59,7 +81,16 @@ fn goes_first(late: [Record], known: [Record]) -> Bool {
   known.is_empty() or (not late.is_empty() and late[0].stamp < known[0].stamp)
 }
 
-fn Replayer.add_late(edit self, edit history: History, record: Record) {
+fn Replayer.add_late(
+  edit self,
+  edit history: History,
+  record: Record,
+  before: ProofOnly<List<Record>>,
+) {
+  proved require @accounts_for(history.records, before)
+  claim @accounts_for(history.records, before)
+  claim history.records == old history.records + [record]
+
   movement = record.movement
   if movement.source() is some(from) { @rewind_pile(history, from) }
   if movement.target() is some(to) { @rewind_pile(history, to) }
@@ -74,7 +105,18 @@ fn Replayer.add_late(edit self, edit history: History, record: Record) {
 
 // Puts back a record that used to carry `was`. A transfer only spreads the change to its target if
 // its cargo is now different.
-fn Replayer.put_back(edit self, edit history: History, record: Record, was: Ore) {
+fn Replayer.put_back(
+  edit self,
+  edit history: History,
+  record: Record,
+  was: Ore,
+  before: ProofOnly<List<Record>>,
+) {
+  proved require @accounts_for(history.records, before)
+  proved require exact(was) == carried(before, record.movement)
+  claim @accounts_for(history.records, before + [record])
+  claim history.records == old history.records + [record]
+
   movement = record.movement
   var now = was
   if movement.source() is some(from) and @affected.get(from) is some(held) {
@@ -96,6 +138,15 @@ fn Replayer.put_back(edit self, edit history: History, record: Record, was: Ore)
 
 // Starts to follow a pile, from the last checkpoint.
 fn Replayer.rewind_pile(edit self, history: History, pile: Pile) {
+  claim @affected.has(pile)
+  claim every other: Pile {
+    if other == pile and not (old @affected).has(pile) {
+      exact(@affected[pile]) == contents(history.records, pile)
+    } else {
+      @affected.get(other) == (old @affected).get(other)
+    }
+  }
+
   if @affected.has(pile) { return }
 
   // A record that touches another affected pile has been counted already.
@@ -112,6 +163,13 @@ fn Replayer.is_affected(self, movement: Movement) -> Bool {
 }
 
 fn Replayer.apply(edit self, movement: Movement, cargo: Ore) {
+  claim every pile: Pile { @affected.has(pile) == (old @affected).has(pile) }
+  claim every pile: Pile {
+    if @affected.get(pile) is some(now) and (old @affected).get(pile) is some(was) {
+      exact(now) == changed(exact(was), pile, movement, exact(cargo))
+    }
+  }
+
   if movement.source() is some(from) and @affected.get(from) is some(held) {
     @affected[from] = held.minus(cargo)
   }
@@ -124,6 +182,14 @@ fn Replayer.apply(edit self, movement: Movement, cargo: Ore) {
 // Corrects a yard that was saved at this point in the old history, and stops following the piles
 // that it had right.
 fn Replayer.correct(edit self, edit yard: Yard) {
+  claim every pile: Pile {
+    yard.contents(pile) == ((old @affected).get(pile) else (old yard).contents(pile))
+  }
+
+  claim every pile: Pile {
+    yard.contents(pile) == (@affected.get(pile) else (old yard).contents(pile))
+  }
+
   @affected.retain((pile, held) => yard.contents(pile) != held)
   for pile, held in @affected { yard.set(pile, held) }
 }
