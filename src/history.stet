@@ -1,7 +1,7 @@
 // Records in order, with the ore that each one carried and checkpoints of the yard along the way.
 import ./full_replay { carried, contents, exact }
 import ./ore { Ore, no_ore }
-import ./records { Pile, Record }
+import ./records { Pile, Record, is_in_order }
 import ./yard { Yard }
 
 // How many records there should be from one checkpoint to the next.
@@ -15,6 +15,7 @@ pub type History {
   pub readonly cargoes: List<Ore> = [],
   checkpoints: List<Checkpoint> = [],
 }
+  claim is_in_order(@records)
   // Each record carried what it does in a full replay.
   claim @cargoes.size == @records.size
   claim every i in 0..@records.size {
@@ -33,9 +34,14 @@ pub spec fn Checkpoint.is_true_of(self, records: [Record]) -> Bool {
   @position <= records.size and @yard.is_after(records[..@position])
 }
 
+pub spec fn History.precedes(self, next: Record) -> Bool {
+  every record in @records { record.stamp <= next.stamp }
+}
+
 pub fn History.new() -> History { History {} }
 
 pub fn History.push(edit self, record: Record, cargo: Ore) {
+  proved require @precedes(record)
   proved require exact(cargo) == carried(@records, record.movement)
   claim @records == old @records + [record]
 

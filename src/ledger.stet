@@ -1,7 +1,7 @@
 // One node's figures for every pile and movement, worked out from the records that it has.
 import ./history { History, Interval }
 import ./ore { Ore }
-import ./records { Record }
+import ./records { Pile, Record }
 import ./replay { Replay }
 import ./yard { Yard }
 
@@ -18,6 +18,9 @@ pub fn Ledger.size(self) -> Size { @history.records.size }
 // Adds records that the ledger doesn't have yet, in any order. Returns what had to be replayed, or
 // none if they all come after the records that it had.
 pub fn Ledger.merge(edit self, arrivals: [Record]) -> Replay? {
+  // No record is lost, changed or entered twice.
+  claim is_permutation(@history.records, old @history.records + arrivals)
+
   in_order = arrivals.sorted_by(record => record.stamp)
   late_count = in_order.partition_point(record => @is_late(record))
   var outcome: Replay? = none
@@ -25,7 +28,13 @@ pub fn Ledger.merge(edit self, arrivals: [Record]) -> Replay? {
     outcome = replay.insert_late(edit @history, edit @yard, in_order[..late_count], @interval)
   }
 
-  for record in in_order[late_count..] { @append(record) }
+  for at in late_count..in_order.size {
+    invariant is_permutation(@history.records, old @history.records + in_order[..at])
+    invariant at == in_order.size or @history.precedes(in_order[at])
+
+    @append(in_order[at])
+  }
+
   outcome
 }
 
@@ -35,10 +44,26 @@ fn Ledger.is_late(self, record: Record) -> Bool {
 
 // Adds a record that comes after all of the others, which needs no replay.
 fn Ledger.append(edit self, record: Record) {
+  proved require @history.precedes(record)
   claim @history.records == old @history.records + [record]
 
   cargo = @yard.cargo(record.movement)
   @yard.apply(record.movement, cargo)
   @history.push(record, cargo)
   if @history.is_checkpoint_due(@interval) { @history.save_checkpoint(@yard) }
+}
+
+// Two ledgers that have the same records show the same figures, however the records arrived and
+// wherever the checkpoints fell.
+pub proof fn same_records_give_same_figures(a: Ledger, b: Ledger) {
+  require is_permutation(a.history.records, b.history.records)
+  require every one in b.history.records {
+    every other in b.history.records { one.stamp != other.stamp or one == other }
+  }
+
+  claim a.history.records == b.history.records
+  claim a.history.cargoes == b.history.cargoes
+  claim every pile: Pile { a.yard.contents(pile) == b.yard.contents(pile) }
+
+  permutation_sorted(a.history.records, b.history.records, (one, other) => one.stamp < other.stamp)
 }

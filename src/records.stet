@@ -21,6 +21,12 @@ pub type Movement =
 
 pub data Record { stamp: Stamp, movement: Movement }
 
+pub spec fn is_in_order(records: [Record]) -> Bool {
+  every j in 0..records.size {
+    every i in 0..j { records[i].stamp <= records[j].stamp }
+  }
+}
+
 pub fn Movement.source(self) -> Pile? {
   match self {
     :load(_, _) => none

@@ -3,7 +3,7 @@
 import ./full_replay { carried, changed, contents, exact }
 import ./history { History, Interval }
 import ./ore { Ore }
-import ./records { Movement, Pile, Record }
+import ./records { Movement, Pile, Record, is_in_order }
 import ./yard { Yard }
 
 // A transfer or a shipment whose cargo was changed by a late record.
@@ -40,8 +40,10 @@ pub fn insert_late(
   interval: Interval,
 ) -> Replay {
   require late.size > 0
+  proved require is_in_order(late)
   proved require yard.is_after(history.records)
   claim yard.is_after(history.records)
+  claim is_permutation(history.records, old history.records + late)
 
   spec before = history.records
   var replayer = Replayer { outcome: Replay { late: late.size, known: history.records.size } }
@@ -50,6 +52,9 @@ pub fn insert_late(
   while next_late < late.size or next_old < tail.records.size {
     invariant next_late <= late.size and next_old <= tail.records.size
     invariant replayer.accounts_for(history.records, before[..start + next_old])
+    invariant is_permutation(history.records, before[..start + next_old] + late[..next_late])
+    invariant next_late == late.size or history.precedes(late[next_late])
+    invariant next_old == tail.records.size or history.precedes(tail.records[next_old])
     invariant every checkpoint in tail.checkpoints { checkpoint.is_true_of(before) }
 
     if goes_first(late[next_late..], tail.records[next_old..]) {
@@ -87,6 +92,7 @@ fn Replayer.add_late(
   record: Record,
   before: ProofOnly<List<Record>>,
 ) {
+  proved require history.precedes(record)
   proved require @accounts_for(history.records, before)
   claim @accounts_for(history.records, before)
   claim history.records == old history.records + [record]
@@ -112,6 +118,7 @@ fn Replayer.put_back(
   was: Ore,
   before: ProofOnly<List<Record>>,
 ) {
+  proved require history.precedes(record)
   proved require @accounts_for(history.records, before)
   proved require exact(was) == carried(before, record.movement)
   claim @accounts_for(history.records, before + [record])
