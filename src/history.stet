@@ -111,3 +111,22 @@ pub fn History.restore_yard(self) -> Yard {
 
   yard
 }
+
+// A removal is flagged just when it's larger than what the records before it left in its pile, and
+// is short by the difference. A load is never flagged.
+pub proof fn flags_are_up_to_date(history: History, at: Size) {
+  require at < history.records.size
+
+  spec movement = history.records[at].movement
+  spec lacking = if movement.source() is some(from) {
+    movement.weight() - contents(history.records[..at], from).rock
+  } else {
+    0
+  }
+
+  claim if movement.shortfall(history.cargoes[at]) is some(short) {
+    short == lacking > 0
+  } else {
+    lacking <= 0
+  }
+}
