@@ -6,18 +6,84 @@ import ./records { Record }
 pub type Counts = List<Size>
 
 pub type Journal { by_station: List<List<Record>> }
+  claim every station, tickets in @by_station {
+    every at, record in tickets {
+      record.stamp.station == station and record.stamp.ticket == at + 1
+    }
+  }
+
+pub spec fn Journal.has(self, record: Record) -> Bool {
+  @by_station.get(record.stamp.station) is some(tickets)
+    and tickets.get(record.stamp.ticket - 1) == record
+}
+
+// Whether a journal with these counts has this record's ticket.
+pub spec fn covers(counts: [Size], record: Record) -> Bool {
+  counts.get(record.stamp.station) is some(count) and record.stamp.ticket <= count
+}
+
+// Whether the journal has at least this many tickets from each station.
+pub spec fn Journal.has_reached(self, counts: [Size]) -> Bool {
+  counts.size == @by_station.size
+    and every station, count in counts { count <= @by_station[station].size }
+}
 
 pub fn Journal.new(station_count: Size) -> Journal {
+  claim every record: Record { not result.has(record) }
+
   Journal { by_station: List.filled(station_count, List<Record>()) }
 }
 
 pub fn Journal.station_count(self) -> Size { @by_station.size }
 
-pub fn Journal.counts(self) -> Counts { @by_station.map(tickets => tickets.size) }
+pub fn Journal.counts(self) -> Counts {
+  claim @has_reached(result)
+  claim every record: Record { not @has(record) or covers(result, record) }
+
+  @by_station.map(tickets => tickets.size)
+}
+
+// Returns the records that were accepted.
+pub fn Journal.accept_all(edit self, records: [Record]) -> List<Record> {
+  claim @grew_from(old self, result)
+
+  var accepted = List<Record>()
+  for record in records {
+    invariant @grew_from(old self, accepted)
+
+    if @accept(record) { accepted.push(record) }
+  }
+
+  accepted
+}
+
+// Whether the journal has all that `earlier` had, and `added` lists each of its later tickets once.
+pub spec fn Journal.grew_from(self, earlier: Journal, added: [Record]) -> Bool {
+  (every record: Record {
+    (@has(record) or not earlier.has(record))
+      and added.count_of(record) == if @has(record) and not earlier.has(record) { 1 } else { 0 }
+  })
+    and every counts: List<Size> {
+      if earlier.has_reached(counts) {
+        @has_reached(counts) and added.all(record => not covers(counts, record))
+      }
+    }
+}
 
 // Adds a record if it's the next from its station. That refuses repeats, and also a record that has
 // overtaken an earlier one, which will come again when the node asks for what it lacks.
-pub fn Journal.accept(edit self, record: Record) -> Bool {
+fn Journal.accept(edit self, record: Record) -> Bool {
+  claim every counts: List<Size> {
+    if (old self).has_reached(counts) {
+      @has_reached(counts) and not (result and covers(counts, record))
+    }
+  }
+
+  claim if result { not (old self).has(record) }
+  claim every other: Record {
+    @has(other) == ((old self).has(other) or (result and other == record))
+  }
+
   edit tickets = @by_station[record.stamp.station]
   if record.stamp.ticket != tickets.size + 1 { return false }
   tickets.push(record)
@@ -26,8 +92,21 @@ pub fn Journal.accept(edit self, record: Record) -> Bool {
 
 // Returns the records that a journal with these counts lacks, in an order that it will accept.
 pub fn Journal.beyond(self, counts: [Size]) -> List<Record> {
+  claim every record: Record {
+    result.count_of(record) == if @has(record) and not covers(counts, record) { 1 } else { 0 }
+  }
+
   var lacking = List<Record>()
   for station, tickets in @by_station {
+    invariant every record: Record {
+      lacking.count_of(record)
+        == if record.stamp.station < station and @has(record) and not covers(counts, record) {
+          1
+        } else {
+          0
+        }
+    }
+
     if counts[station] < tickets.size { lacking.extend(tickets[counts[station]..]) }
   }
 

@@ -2,7 +2,7 @@
 // once, and makes up for whatever is lost by asking its peers, in turn, for the records that it
 // lacks.
 import ./history { Interval }
-import ./journal { Counts, Journal }
+import ./journal { Counts, Journal, covers }
 import ./ledger { Ledger }
 import ./records { Movement, Record, Stamp, Station, Time }
 import ./replay { Replay }
@@ -23,8 +23,23 @@ pub type Disk {
   snapshot: Ledger,         // A recent copy of the ledger, with its checkpoints.
   snapshot_counts: Counts,  // What the journal held when that was saved.
 }
+  claim @journal.has_reached(@snapshot_counts)
+  claim every record: Record {
+    @snapshot.history.records.count_of(record)
+      == if @journal.has(record) and covers(@snapshot_counts, record) { 1 } else { 0 }
+  }
 
 pub type Node { disk: Disk, pub readonly ledger: Ledger, polls: Size = 0 }
+  // The ledger has each of the journal's records exactly once, and no others, even after a crash.
+  claim every record: Record {
+    @ledger.history.records.count_of(record) == if @disk.journal.has(record) { 1 } else { 0 }
+  }
+  // A node never forgets a record.
+  claim every method {
+    every record: Record {
+      @disk.journal.has(record) or not (old @disk.journal).has(record)
+    }
+  }
 
 // Where a restarted node found its records, and what it replayed to put them together.
 pub data Recovery { from_snapshot: Size, from_journal: Size, replay: Replay? }
@@ -37,9 +52,15 @@ pub fn Node.new(station: Station, station_count: Size, interval: Interval) -> No
   Node { disk, ledger: Ledger(interval) }
 }
 
-pub fn Node.crash(take self) -> Disk { @disk }
+pub fn Node.crash(take self) -> Disk {
+  claim result.journal == old @disk.journal
+
+  @disk
+}
 
 pub fn Disk.restart(take self) -> (Node, Recovery) {
+  claim result.0.disk.journal == old @journal
+
   var ledger = @snapshot
   unsaved = @journal.beyond(@snapshot_counts)
   replay = ledger.merge(unsaved)
@@ -88,15 +109,11 @@ fn Node.peers(self) -> List<Station> {
 }
 
 fn Node.learn(edit self, records: [Record]) -> Replay? {
-  var accepted = List<Record>()
-  for record in records {
-    if @disk.journal.accept(record) { accepted.push(record) }
-  }
-
+  accepted = @disk.journal.accept_all(records)
   replay = @ledger.merge(accepted)
   if is_snapshot_due(@disk.snapshot.size(), @ledger.size()) {
     @disk.snapshot = @ledger
-    @disk.snapshot_counts = @counts()
+    @disk.snapshot_counts = @disk.journal.counts()
   }
 
   replay
