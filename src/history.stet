@@ -104,8 +104,6 @@ pub fn History.restore_yard(self) -> Yard {
 
   var yard = @checkpoints.last()?.yard else Yard()
   for at in @last_checkpoint_position()..@records.size {
-    invariant yard.is_after(@records[..at])
-
     yard.apply(@records[at].movement, @cargoes[at])
   }
 

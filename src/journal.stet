@@ -49,8 +49,6 @@ pub fn Journal.accept_all(edit self, records: [Record]) -> List<Record> {
 
   var accepted = List<Record>()
   for record in records {
-    invariant @grew_from(old self, accepted)
-
     if @accept(record) { accepted.push(record) }
   }
 

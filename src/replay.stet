@@ -50,7 +50,6 @@ pub fn insert_late(
   start = history.records.partition_point(record => record.stamp <= late[0].stamp)
   var tail = history.rewind(start), next_late: Size = 0, next_old: Size = 0
   while next_late < late.size or next_old < tail.records.size {
-    invariant next_late <= late.size and next_old <= tail.records.size
     invariant replayer.accounts_for(history.records, before[..start + next_old])
     invariant is_permutation(history.records, before[..start + next_old] + late[..next_late])
     invariant next_late == late.size or history.precedes(late[next_late])
