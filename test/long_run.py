@@ -1,0 +1,81 @@
+#!/usr/bin/env python3
+# Runs about a year of weighings through the built program, $PROGRAM, and compares the tables that
+# it prints with an independent replay of the scenario file.
+import collections
+import os
+import re
+import subprocess
+
+
+def stockpile(*arguments, input=None):
+    command = [os.environ["PROGRAM"], *arguments]
+    return subprocess.run(command, input=input, stdout=subprocess.PIPE, text=True, check=True).stdout
+
+
+def weighings_in_order(scenario):
+    lines = [line.split() for line in scenario.splitlines()]
+    stations = lines[0][1:]
+    tickets = collections.Counter()
+    weighings = []
+    for time, station, *words in lines[2:]:
+        if len(words) == 1:
+            continue
+        if words[-2] == "weighed":
+            time, words = words[-1], words[:-2]
+        tickets[station] += 1
+        stamp = ([int(part) for part in time.split(":")], stations.index(station), tickets[station])
+        weighings.append((stamp, f"{station}#{tickets[station]}", words))
+    return sorted(weighings)
+
+
+def replay(scenario):
+    piles = {name: (0, 0) for name in scenario.splitlines()[1].split()[1:]}
+    shipments, shortfalls = {}, {}
+    for _, ticket, (kind, pile, *rest) in weighings_in_order(scenario):
+        if kind == "load":
+            rock, phosphate = map(int, rest)
+        else:
+            wanted = int(rest[-1])
+            held, held_phosphate = piles[pile]
+            rock = min(wanted, held)
+            phosphate = (2 * held_phosphate * rock + held) // (2 * held) if held else 0
+            piles[pile] = (held - rock, held_phosphate - phosphate)
+            if rock < wanted:
+                shortfalls[ticket] = wanted - rock
+        if kind == "ship":
+            shipments[ticket] = (rock, phosphate)
+        else:
+            target = pile if kind == "load" else rest[0]
+            piles[target] = (piles[target][0] + rock, piles[target][1] + phosphate)
+    return piles, shipments, shortfalls
+
+
+def table(output, title):
+    section = next(part for part in output.split("\n\n") if part.startswith(title))
+    rows = [re.split(r"  +", line) for line in section.splitlines()[2:]]
+    assert rows, f"{title} is empty"
+    return {row[0]: row[1:] for row in rows}
+
+
+# A revised figure is printed as "first -> final".
+def numbers(cells):
+    return tuple(int(cell.split(" -> ")[-1].replace(",", "")) for cell in cells)
+
+
+scenario = stockpile("random", "--weighings", "100000", "--stations", "4", "--print-scenario")
+output = stockpile("run", "-", "--quiet", "--loss", "30", input=scenario)
+piles, shipments, shortfalls = replay(scenario)
+
+assert {name: numbers(row[:2]) for name, row in table(output, "Piles").items()} == piles
+assert {name: numbers(row[3:])[0] for name, row in table(output, "Removals").items()} == shortfalls
+for ticket, row in table(output, "Revised shipments").items():
+    assert numbers(row[2:4]) == shipments[ticket], ticket
+
+loaded, shipped, in_piles = (numbers(row[:2]) for row in table(output, "Balance").values())
+assert shipped == tuple(map(sum, zip(*shipments.values())))
+assert in_piles == tuple(map(sum, zip(*piles.values())))
+assert loaded == tuple(map(sum, zip(shipped, in_piles)))
+
+for station, row in table(output, "History replayed").items():
+    replayed, from_start = numbers(row[3:])
+    assert 0 < replayed < from_start / 50, station
