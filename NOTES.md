@@ -23,3 +23,20 @@
    reported.
 6. Stations that have the same records show the same figures, whatever order those arrived in.
 7. No weighing is lost or counted twice, whatever the outages, crashes, and lost or repeated messages.
+
+## Other rules
+- Half a kilogram of phosphate rounds up, in favor of the removal. Piles start empty.
+- A record is late if the node already has one that comes after it.
+- A weighing at a station that's down waits on paper. It's keyed in at the restart, with its own time.
+- A station announces revisions only of its own tickets. The summary shows each revised shipment's first
+  estimate at that station and its final figures, even if the revisions cancelled out.
+- A record counts as replayed when a node that already had it applies it to a pile again, after a late
+  record or a restart. Stepping over other piles' records and saving checkpoints aren't counted.
+- A late record can put checkpoints closer together or further apart than `--checkpoint-every`.
+- A node polls one peer a minute, or once in twice `--delay` if that's longer. It ignores a record that
+  has overtaken an earlier ticket from the same station, and fetches both by polling.
+- A message counts as lost if the network drops it, or either end is disconnected. One that reaches a
+  crashed node is ignored, and isn't counted as lost. `--loss` stops at 99, so that every run can end.
+- A scenario's steps may be in any order, and those with the same time happen as listed. A step that
+  changes nothing, such as crashing a node that's down, is passed over.
+- A transfer from a pile to itself is refused. Hours count on past 24, up to 2^32 - 1.
