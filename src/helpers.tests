@@ -3,6 +3,7 @@ import ./ledger { Ledger }
 import ./model { Model }
 import ./ore { Kilograms, Ore }
 import ./records { Movement, Pile, Record, Stamp }
+import ./scenario { Mine, Step }
 
 // Each of these has its time as its ticket number.
 fn record_at(time: Size, movement: Movement) -> Record {
@@ -23,6 +24,7 @@ pub fn ship(time: Size, pile: Pile, rock: Kilograms) -> Record {
 
 // With so few piles, times and kilograms, records often tie, round, and empty a pile.
 pub const pile_count = 4
+pub const small_mine = Mine { stations: ["a", "b", "c", "d"], piles: ["e", "f", "g", "h"] }
 pub type SmallPile = Int where 0 <= it < pile_count
 pub type Small = Int where 0 <= it <= 20
 pub type Kind = load | transfer | ship
@@ -46,6 +48,17 @@ pub fn Sketch.record(self, ticket: Size) -> Record {
   }
 
   Record { stamp: Stamp { time: @time, station: @station, ticket }, movement }
+}
+
+// A generated time stands for half a minute, so that polls come between the steps.
+pub const tick = 30
+
+pub fn Sketch.step(self, keyed_in_after: Small) -> Step {
+  Step {
+    time: tick * (@time + keyed_in_after),
+    station: @station,
+    action: :weigh(tick * @time, @record(0).movement),
+  }
 }
 
 pub fn expect_agreement(ledger: Ledger, expected: Model) {

@@ -1,5 +1,7 @@
 // These tests run the real main on a simulated machine.
 import server/scenarios { CommandResult, run_command, start_command }
+import ./helpers { Sketch, Small, small_mine }
+import ./model_output
 
 const example: [u8] = embed "../examples/late-load.txt"
 const example_output: [u8] = embed "../examples/late-load.out"
@@ -20,6 +22,75 @@ test "--quiet prints just the summary" with scenarios {
   (_, after_timeline) = example_output.cut_bytes("\n\n")
   with_tool(() => {
     expect run_command("run example -q").stdout.bytes == after_timeline
+  })
+}
+
+// On this network, each weighing reaches every station before the next one is made.
+const calm = "--loss 0 --repeats 0 --delay 0"
+
+// Leaves out the spaces that line up the columns.
+fn lines_of(output: Str) -> List<Text> { output.lines().map(line => line.words().list().join(" ")) }
+
+test "a shipment is reported when only its grade changes, down as well as up" with scenarios {
+  input = """
+    stations pit port
+    piles north
+    06:00 pit load north 100000 30000
+    08:00 port ship north 40000
+    09:00 pit load north 100000 10000 weighed 07:00
+    09:10 pit load north 100000 35000 weighed 07:00
+    """
+  with_tool(() => {
+    lines = lines_of(run_command("run - {calm}", input: input).stdout)
+    expect lines.filter(line => line.contains("port#1")) == [
+      "08:00:00 [port] port#1 shipment from north: 40,000 kg at 30.00%",
+      "09:00:00 [port] revises port#1 from 40,000 kg at 30.00% to 40,000 kg at 20.00%, -4,000 kg phosphate",
+      "09:10:00 [port] revises port#1 from 40,000 kg at 20.00% to 40,000 kg at 25.00%, +2,000 kg phosphate",
+      "port#1 08:00:00 shipment from north 40,000 12,000 -> 10,000 30.00% -> 25.00% 2",
+    ]
+  })
+}
+
+test "revisions too small to show in the grade are reported, even if they cancel out"
+    with scenarios {
+  input = """
+    stations port
+    piles north
+    06:00 port load north 100000 30000
+    08:00 port ship north 100000
+    09:00 port load north 10 2 weighed 07:00
+    09:10 port load north 10 4 weighed 07:00
+    """
+  with_tool(() => {
+    lines = lines_of(run_command("run -", input: input).stdout)
+    expect lines.filter(line => line.contains("port#2"))[1..] == [
+      "09:00:00 [port] revises port#2 from 100,000 kg at 30.00% to 100,000 kg at 30.00%, -1 kg phosphate",
+      "09:10:00 [port] revises port#2 from 100,000 kg at 30.00% to 100,000 kg at 30.00%, +1 kg phosphate",
+      "port#2 08:00:00 shipment from north 100,000 30,000 30.00% 2",
+    ]
+  })
+}
+
+type Weighings = List<(Sketch, Small)> where it.size <= 40
+
+test "every estimate, revision and table of ore is printed as the model says" (weighings: Weighings)
+    with scenarios {
+  // A scenario file can't have a transfer from a pile to itself.
+  steps = weighings
+    .filter(((sketch, _)) => sketch.kind != :transfer or sketch.from != sketch.to)
+    .map(((sketch, wait)) => sketch.step(wait))
+  scenario = Scenario { mine: small_mine, steps }
+  expected = model_output.on_a_calm_network(scenario)
+  with_tool(() => {
+    outcome = run_command("run - {calm}", input: scenario.lines().join("\n"))
+    expect outcome.exit_code == 0
+    lines = lines_of(outcome.stdout)
+    sections = lines.split_where(line => line.is_empty())
+    expect sections[0].filter(line => not line.contains("late record")) == expected.timeline
+    expect sections[1] == expected.piles
+    expect sections[2] == expected.revised_shipments
+    expect sections[3] == expected.short_removals
+    expect sections[6] == expected.balance
   })
 }
 

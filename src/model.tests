@@ -1,13 +1,26 @@
 // A slow, plain model of the mine, written from SPEC.md. It sorts the records and replays them all,
 // and calls none of the program's functions.
 import ./ore { Ore }
-import ./records { Record }
+import ./records { Record, Stamp }
+import ./scenario { Step }
 
 pub data Model {
   records: List<Record>,
   cargoes: List<Ore>,
   shortfalls: List<Int>,
   piles: List<Ore>,
+}
+
+// Each station numbers its weighings in the order that they reach it.
+pub fn tickets_for(steps: [Step]) -> List<Record> {
+  var records = List<Record>()
+  for step in steps.sorted_by(step => step.time) {
+    :weigh(time, movement) = step.action else continue
+    ticket = 1 + records.count(record => record.stamp.station == step.station)
+    records.push(Record { stamp: Stamp { time, station: step.station, ticket }, movement })
+  }
+
+  records
 }
 
 pub fn replay_everything(unsorted: [Record], pile_count: Size) -> Model {

@@ -1,8 +1,7 @@
-import ./helpers { Sketch, Small, SmallPile, expect_agreement, pile_count }
-import ./model { replay_everything }
+import ./helpers { Sketch, Small, SmallPile, expect_agreement, pile_count, small_mine, tick }
+import ./model { replay_everything, tickets_for }
 import ./parser
-import ./records { Stamp }
-import ./scenario { Control, Mine }
+import ./scenario { Control }
 
 const calm = Settings {
   seed: 1,
@@ -14,28 +13,15 @@ const rough = Faults { loss: 50, repeats: 50, max_delay: 200 }
 
 type Plan = weigh(Sketch, keyed_in_after: Small) | control(time: Small, station: SmallPile, Control)
 
-// A generated time stands for half a minute, so that polls come between the steps.
 fn Plan.step(self) -> Step {
   match self {
-    :weigh(sketch, wait) => Step {
-      time: 30 * (sketch.time + wait),
-      station: sketch.station,
-      action: :weigh(30 * sketch.time, sketch.record(0).movement),
+    :weigh(sketch, wait) => sketch.step(wait)
+    :control(time, station, control) => Step {
+      time: tick * time,
+      station,
+      action: :control(control),
     }
-    :control(time, station, control) => Step { time: 30 * time, station, action: :control(control) }
   }
-}
-
-// Each station numbers its weighings in the order that they reach it.
-fn tickets_for(steps: [Step]) -> List<Record> {
-  var records = List<Record>()
-  for step in steps.sorted_by(step => step.time) {
-    :weigh(time, movement) = step.action else continue
-    ticket = 1 + records.count(record => record.stamp.station == step.station)
-    records.push(Record { stamp: Stamp { time, station: step.station, ticket }, movement })
-  }
-
-  records
 }
 
 test "whatever fails, every station ends with the model's figures for every weighing" (
@@ -43,9 +29,8 @@ test "whatever fails, every station ends with the model's figures for every weig
   seed: Int,
 ) {
   steps = plans.map(plan => plan.step())
-  mine = Mine { stations: ["a", "b", "c", "d"], piles: ["e", "f", "g", "h"] }
   var simulation = Simulation(
-    Scenario { mine, steps },
+    Scenario { mine: small_mine, steps },
     Settings { ..calm, seed, faults: each(calm.faults, rough) },
   )
   simulation.run(_ => {})
