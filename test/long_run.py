@@ -1,6 +1,6 @@
 #!/usr/bin/env python3
-# Runs about a year of weighings through the built program, $PROGRAM, and compares the tables that
-# it prints with an independent replay of the scenario file.
+# Runs about a year of weighings through the built program, $PROGRAM, and compares the timeline and
+# the tables that it prints with an independent replay of the scenario file.
 import collections
 import os
 import re
@@ -30,7 +30,7 @@ def weighings_in_order(scenario):
 
 def replay(scenario):
     piles = {name: (0, 0) for name in scenario.splitlines()[1].split()[1:]}
-    shipments, shortfalls = {}, {}
+    cargoes, shipments, shortfalls = {}, {}, {}
     for _, ticket, (kind, pile, *rest) in weighings_in_order(scenario):
         if kind == "load":
             rock, phosphate = map(int, rest)
@@ -42,12 +42,39 @@ def replay(scenario):
             piles[pile] = (held - rock, held_phosphate - phosphate)
             if rock < wanted:
                 shortfalls[ticket] = wanted - rock
+        cargoes[ticket] = (rock, phosphate)
         if kind == "ship":
             shipments[ticket] = (rock, phosphate)
         else:
             target = pile if kind == "load" else rest[0]
             piles[target] = (piles[target][0] + rock, piles[target][1] + phosphate)
-    return piles, shipments, shortfalls
+    return piles, cargoes, shipments, shortfalls
+
+
+def cargo_text(rock, phosphate, shortfall):
+    text = "nothing"
+    if rock:
+        hundredths = (20_000 * phosphate + rock) // (2 * rock)
+        text = f"{rock:,} kg at {hundredths // 100}.{hundredths % 100:02}%"
+    return f"{text} (SHORT by {shortfall:,} kg)" if shortfall else text
+
+
+# Returns the last thing that the timeline says of each ticket, and each change in its phosphate.
+# A revision has to start from what was said before it, or else one in between went unreported.
+def follow_timeline(output):
+    said, changes = {}, collections.defaultdict(list)
+    for line in output.split("\n\n")[0].splitlines():
+        if found := re.fullmatch(r"\S+ \[(\w+)\] (\1#\d+) .*: (.*)", line):
+            _, ticket, estimate = found.groups()
+            assert ticket not in said, line
+            said[ticket] = estimate
+        elif " revises " in line:
+            pattern = r"\S+ \[(\w+)\] revises (\1#\d+) from (.*) to (.*), ([+-][\d,]+) kg phosphate"
+            _, ticket, was, now, change = re.fullmatch(pattern, line).groups()
+            assert said[ticket] == was, line
+            said[ticket] = now
+            changes[ticket].append(int(change.replace(",", "")))
+    return said, changes
 
 
 def table(output, title):
@@ -58,18 +85,26 @@ def table(output, title):
 
 
 # A revised figure is printed as "first -> final".
-def numbers(cells):
-    return tuple(int(cell.split(" -> ")[-1].replace(",", "")) for cell in cells)
+def numbers(cells, side=-1):
+    return tuple(int(cell.split(" -> ")[side].replace(",", "")) for cell in cells)
 
 
 scenario = stockpile("random", "--weighings", "100000", "--stations", "4", "--print-scenario")
-output = stockpile("run", "-", "--quiet", "--loss", "30", input=scenario)
-piles, shipments, shortfalls = replay(scenario)
+output = stockpile("run", "-", "--loss", "30", input=scenario)
+piles, cargoes, shipments, shortfalls = replay(scenario)
 
 assert {name: numbers(row[:2]) for name, row in table(output, "Piles").items()} == piles
 assert {name: numbers(row[3:])[0] for name, row in table(output, "Removals").items()} == shortfalls
-for ticket, row in table(output, "Revised shipments").items():
+
+said, changes = follow_timeline(output)
+assert said == {ticket: cargo_text(*ore, shortfalls.get(ticket)) for ticket, ore in cargoes.items()}
+
+revised = table(output, "Revised shipments")
+assert revised.keys() == changes.keys() & shipments.keys()
+for ticket, row in revised.items():
     assert numbers(row[2:4]) == shipments[ticket], ticket
+    assert numbers(row[3:4], side=0)[0] + sum(changes[ticket]) == shipments[ticket][1], ticket
+    assert numbers(row[5:]) == (len(changes[ticket]),), ticket
 
 loaded, shipped, in_piles = (numbers(row[:2]) for row in table(output, "Balance").values())
 assert shipped == tuple(map(sum, zip(*shipments.values())))
