@@ -10,6 +10,14 @@ pub fn disagreeing_stations(
   simulation: Simulation,
   weighings: [Record],
 ) -> List<Station> {
+  // A station only passes if it has each weighing exactly once. A ledger's own claims then
+  // say that its figures are those of a full replay.
+  claim every station in 0..mine.stations.size {
+    result.has(station)
+      or (simulation.ledger(station) is some(ledger)
+        and is_permutation(ledger.history.records, weighings))
+  }
+
   // Nothing is late for an empty ledger, so this uses no checkpoint and no partial replay.
   var expected = Ledger(Int.max_value())
   _ = expected.merge(weighings)

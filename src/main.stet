@@ -71,7 +71,7 @@ fn report_audit(mine: Mine, simulation: Simulation, tally: Tally) -> u8 {
   weighings = tally.tickets.map((_, ticket) => ticket.record)
   disagreeing = audit.disagreeing_stations(mine, simulation, weighings)
   if not disagreeing.is_empty() {
-    names = disagreeing.map(station => mine.stations[station]).join(", ")
+    names = system.unquoted_line(disagreeing.map(station => mine.stations[station]).join(", "))
     return io.report(1, "stockpile: these stations differ from a full replay: {names}")
   }
 
@@ -82,6 +82,12 @@ fn report_audit(mine: Mine, simulation: Simulation, tally: Tally) -> u8 {
 }
 
 fn main() -> u8 {
+  // Every simulation is audited, and the command exits with 1 if any station differs.
+  claim after Simulation.run returned _ { audit.disagreeing_stations returned _ }
+  claim every audit.disagreeing_stations returned stations {
+    result == if stations.is_empty() { 0 } else { 1 }
+  }
+
   options = cli.read<Options>("stockpile") catch e { return cli.report(e) }
   match options.command {
     :run(file) => {

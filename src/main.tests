@@ -1,4 +1,5 @@
 // These tests run the real main on a simulated machine.
+import system { FakeLog }
 import server/scenarios { CommandResult, run_command, start_command }
 import ./helpers { Sketch, Small, small_mine }
 import ./model_output
@@ -118,6 +119,19 @@ test "a random run passes its audit, and its printed scenario repeats it" (seed:
     expect direct.stdout.ends_with("Every station matches a replay of 40 records from the start.\n")
     expect run_command("run - --seed {seed}", input: scenario) == direct
   })
+}
+
+// No scenario should make a station differ, so this audits a simulation that hasn't been run.
+test "stations that differ from a full replay are named, and the exit code is 1"
+    with Log = FakeLog() {
+  scenario = parser.parse("stations pit port\npiles north\n08:00 pit load north 100 30")
+  settings =
+    Options { quiet: true, command: :random(RandomOptions { print_scenario: false }) }.settings()
+  var finished = Simulation(scenario, settings), tally = Tally(2)
+  finished.run(event => tally.note(event))
+  expect report_audit(scenario.mine, Simulation(scenario, settings), tally) == 1
+  expect Log.lines == ["stockpile: these stations differ from a full replay: pit, port"]
+  expect Console.print never called
 }
 
 fn refusal(message: Str) -> CommandResult {
