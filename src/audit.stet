@@ -1,8 +1,22 @@
 // Compares each station's final figures with a replay of every weighing from the start.
 import ./ledger { Ledger }
-import ./records { Record, Station }
-import ./scenario { Mine }
+import ./records { Record, Stamp, Station }
+import ./scenario { Mine, Scenario }
 import ./simulation { Simulation }
+
+// Returns the records that every station should end with. They come from the scenario and not from
+// the nodes, so that a weighing that no node ever took in is missed too.
+pub fn weighings_of(scenario: Scenario) -> List<Record> {
+  var issued = List.filled(scenario.mine.stations.size, Size(0)), weighings = List<Record>()
+  for step in scenario.steps.sorted_by(step => step.time) {
+    :weigh(time, movement) = step.action else continue
+    issued[step.station] += 1
+    stamp = Stamp { time, station: step.station, ticket: issued[step.station] }
+    weighings.push(Record { stamp, movement })
+  }
+
+  weighings
+}
 
 // Returns the stations that are down, or whose figures differ.
 pub fn disagreeing_stations(

@@ -15,3 +15,23 @@ test "the audit notices a weighing that's missing, extra or different" {
   expect disagreeing_stations(scenario.mine, simulation, []) == [0, 1]
   expect disagreeing_stations(scenario.mine, simulation, [load(1, 0, 100, 31)]) == [0, 1]
 }
+
+test "the weighings are numbered as they reach each station, even while it's down" {
+  text = """
+    stations a b
+    piles x
+    03:00 b ship x 3 weighed 00:30
+    01:00 b crash
+    02:00 b ship x 1
+    02:00 b ship x 2
+    02:30 a ship x 4
+    """
+  weighings = weighings_of(parser.parse(text))
+  expect weighings.map(record => record.movement.weight()) == [1, 2, 4, 3]
+  expect weighings.map(record => record.stamp) == [
+    Stamp { time: 7200, station: 1, ticket: 1 },
+    Stamp { time: 7200, station: 1, ticket: 2 },
+    Stamp { time: 9000, station: 0, ticket: 1 },
+    Stamp { time: 1800, station: 1, ticket: 3 },
+  ]
+}

@@ -7,7 +7,7 @@ import ./generator { PileCount, StationCount }
 import ./history { Interval }
 import ./network { Faults, LossPercent, Percent }
 import ./parser
-import ./scenario { Mine, Scenario }
+import ./scenario { Scenario }
 import ./simulation { Settings, Simulation }
 import ./summary
 import ./tally { Tally }
@@ -64,11 +64,12 @@ fn simulate(scenario: Scenario, options: Options) -> u8 {
   ledger = simulation.ledger(0) else panic("every station is up when a simulation ends")
   if not options.quiet { Console.print("") }
   Console.print(summary.text(mine, ledger, tally, simulation.network.traffic))
-  report_audit(mine, simulation, tally)
+  report_audit(scenario, simulation)
 }
 
-fn report_audit(mine: Mine, simulation: Simulation, tally: Tally) -> u8 {
-  weighings = tally.tickets.map((_, ticket) => ticket.record)
+fn report_audit(scenario: Scenario, simulation: Simulation) -> u8 {
+  mine = scenario.mine
+  weighings = audit.weighings_of(scenario)
   disagreeing = audit.disagreeing_stations(mine, simulation, weighings)
   if not disagreeing.is_empty() {
     names = system.unquoted_line(disagreeing.map(station => mine.stations[station]).join(", "))

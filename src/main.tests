@@ -127,9 +127,7 @@ test "stations that differ from a full replay are named, and the exit code is 1"
   scenario = parser.parse("stations pit port\npiles north\n08:00 pit load north 100 30")
   settings =
     Options { quiet: true, command: :random(RandomOptions { print_scenario: false }) }.settings()
-  var finished = Simulation(scenario, settings), tally = Tally(2)
-  finished.run(event => tally.note(event))
-  expect report_audit(scenario.mine, Simulation(scenario, settings), tally) == 1
+  expect report_audit(scenario, Simulation(scenario, settings)) == 1
   expect Log.lines == ["stockpile: these stations differ from a full replay: pit, port"]
   expect Console.print never called
 }

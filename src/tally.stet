@@ -1,11 +1,11 @@
 // Collects what the summary needs from a simulation's events.
 import ./ore { Ore }
-import ./records { Record, Stamp }
+import ./records { Stamp }
 import ./replay { Replay }
 import ./simulation { Event }
 
-// A weighing, with what its own station first made of it and how often that station has revised it.
-pub data Ticket { record: Record, first_estimate: Ore, revisions: Size = 0 }
+// What its own station first made of a weighing, and how often that station has revised it.
+pub data Ticket { first_estimate: Ore, revisions: Size = 0 }
 
 // How much history one station has replayed.
 pub data Effort {
@@ -25,7 +25,7 @@ pub fn Tally.new(station_count: Size) -> Tally {
 pub fn Tally.note(edit self, event: Event) {
   edit effort = @efforts[event.station]
   match event.happening {
-    :weighed(record, cargo) => @tickets[record.stamp] = Ticket { record, first_estimate: cargo }
+    :weighed(record, cargo) => @tickets[record.stamp] = Ticket { first_estimate: cargo }
     :replayed(replay) => {
       effort.add_rewind(replay)
       for revision in replay.revisions {
