@@ -17,6 +17,32 @@ pub spec fn Journal.has(self, record: Record) -> Bool {
     and tickets.get(record.stamp.ticket - 1) == record
 }
 
+pub spec fn Journal.count_from(self, station: Int) -> Int { @by_station.get(station)?.size else 0 }
+
+// Whether the journal has this record's ticket number from its station.
+pub spec fn Journal.has_ticket(self, record: Record) -> Bool {
+  record.stamp.ticket <= @count_from(record.stamp.station)
+}
+
+// Whether this is the first ticket that the journal lacks from its station.
+pub spec fn Journal.awaits(self, record: Record) -> Bool {
+  record.stamp.ticket == @count_from(record.stamp.station) + 1
+}
+
+// Whether none of these records has overtaken a ticket that the journal lacks.
+pub spec fn Journal.is_ready_for(self, records: [Record]) -> Bool {
+  every at, record in records {
+    @has_ticket(record) or @awaits(record) or follows_on(records, at)
+  }
+}
+
+// Whether the record at this position comes straight after its station's previous ticket.
+spec fn follows_on(records: [Record], at: Int) -> Bool {
+  0 < at < records.size
+    and records[at].stamp.station == records[at - 1].stamp.station
+    and records[at].stamp.ticket == records[at - 1].stamp.ticket + 1
+}
+
 // Whether a journal with these counts has this record's ticket.
 pub spec fn covers(counts: [Size], record: Record) -> Bool {
   counts.get(record.stamp.station) is some(count) and record.stamp.ticket <= count
@@ -39,6 +65,7 @@ pub fn Journal.station_count(self) -> Size { @by_station.size }
 pub fn Journal.counts(self) -> Counts {
   claim @has_reached(result)
   claim every record: Record { not @has(record) or covers(result, record) }
+  claim every station, count in result { count == @count_from(station) }
 
   @by_station.map(tickets => tickets.size)
 }
@@ -46,9 +73,12 @@ pub fn Journal.counts(self) -> Counts {
 // Returns the records that were accepted.
 pub fn Journal.accept_all(edit self, records: [Record]) -> List<Record> {
   claim @grew_from(old self, result)
+  claim @took_in(old self, records)
 
   var accepted = List<Record>()
-  for record in records {
+  for at, record in records {
+    invariant @took_in(old self, records[..at])
+
     if @accept(record) { accepted.push(record) }
   }
 
@@ -68,6 +98,16 @@ pub spec fn Journal.grew_from(self, earlier: Journal, added: [Record]) -> Bool {
     }
 }
 
+// Whether the journal gained nothing but offered records, and has all of their tickets unless one
+// of them left a gap.
+pub spec fn Journal.took_in(self, earlier: Journal, offered: [Record]) -> Bool {
+  (every record: Record {
+    not @has(record) or earlier.has(record) or offered.has(record)
+  })
+    and (every station: Size { @count_from(station) >= earlier.count_from(station) })
+    and (not earlier.is_ready_for(offered) or every record in offered { @has_ticket(record) })
+}
+
 // Adds a record if it's the next from its station. That refuses repeats, and also a record that has
 // overtaken an earlier one, which will come again when the node asks for what it lacks.
 fn Journal.accept(edit self, record: Record) -> Bool {
@@ -75,6 +115,13 @@ fn Journal.accept(edit self, record: Record) -> Bool {
     if (old self).has_reached(counts) {
       @has_reached(counts) and not (result and covers(counts, record))
     }
+  }
+
+  claim result == (old self).awaits(record)
+  claim every station: Size {
+    @count_from(station)
+      == (old self).count_from(station)
+        + if result and station == record.stamp.station { 1 } else { 0 }
   }
 
   claim if result { not (old self).has(record) }

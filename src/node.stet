@@ -41,6 +41,9 @@ pub type Node { disk: Disk, pub readonly ledger: Ledger, polls: Size = 0 }
     }
   }
 
+// Whether this record is in the node's figures.
+pub spec fn Node.has(self, record: Record) -> Bool { @ledger.history.records.count_of(record) > 0 }
+
 // Where a restarted node found its records, and what it replayed to put them together.
 pub data Recovery { from_snapshot: Size, from_journal: Size, replay: Replay? }
 
@@ -72,6 +75,15 @@ pub fn Node.counts(self) -> Counts { @disk.journal.counts() }
 
 // Gives a weighing the station's next ticket number.
 pub fn Node.weigh(edit self, time: Time, movement: Movement) -> (Record, Reaction) {
+  claim result.0.movement == movement
+  claim result.0.stamp.time == time and result.0.stamp.station == @disk.station
+
+  // The weighing is always accepted, as a new record, and nothing else is added.
+  claim not (old self).has(result.0)
+  claim every record: Record {
+    @has(record) == ((old self).has(record) or record == result.0)
+  }
+
   stamp = Stamp { time, station: @disk.station, ticket: @counts()[@disk.station] + 1 }
   record = Record { stamp, movement }
   messages = @peers().map(peer => @message(peer, :records([record])))
@@ -79,6 +91,20 @@ pub fn Node.weigh(edit self, time: Time, movement: Movement) -> (Record, Reactio
 }
 
 pub fn Node.receive(edit self, message: Message) -> Reaction {
+  // A node learns only what it's sent.
+  claim every record: Record {
+    not @has(record)
+      or (old self).has(record)
+      or (message.body is :records(sent) and sent.has(record))
+  }
+
+  // It accepts the next ticket from any station, and any run of tickets that leaves no gap.
+  claim if message.body is :records([record]) and (old @disk.journal).awaits(record) {
+    @has(record)
+  }
+
+  claim if message.body is :records(sent) { @disk.journal.took_in(old @disk.journal, sent) }
+
   match message.body {
     :records(records) => Reaction { replay: @learn(records) }
     :request(counts) => {
@@ -109,6 +135,9 @@ fn Node.peers(self) -> List<Station> {
 }
 
 fn Node.learn(edit self, records: [Record]) -> Replay? {
+  claim @disk.journal.took_in(old @disk.journal, records)
+  claim if records is [record] and (old @disk.journal).awaits(record) { @has(record) }
+
   accepted = @disk.journal.accept_all(records)
   replay = @ledger.merge(accepted)
   if is_snapshot_due(@disk.snapshot.size(), @ledger.size()) {
