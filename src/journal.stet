@@ -36,6 +36,14 @@ pub spec fn Journal.is_ready_for(self, records: [Record]) -> Bool {
   }
 }
 
+// Whether each station's tickets run on from its count, with no gap.
+pub spec fn resumes_from(records: [Record], counts: [Size]) -> Bool {
+  every at, record in records {
+    follows_on(records, at)
+      or (counts.get(record.stamp.station) is some(count) and record.stamp.ticket == count + 1)
+  }
+}
+
 // Whether the record at this position comes straight after its station's previous ticket.
 spec fn follows_on(records: [Record], at: Int) -> Bool {
   0 < at < records.size
@@ -141,8 +149,11 @@ pub fn Journal.beyond(self, counts: [Size]) -> List<Record> {
     result.count_of(record) == if @has(record) and not covers(counts, record) { 1 } else { 0 }
   }
 
+  claim resumes_from(result, counts)
+
   var lacking = List<Record>()
   for station, tickets in @by_station {
+    invariant resumes_from(lacking, counts)
     invariant every record: Record {
       lacking.count_of(record)
         == if record.stamp.station < station and @has(record) and not covers(counts, record) {

@@ -2,7 +2,7 @@
 // once, and makes up for whatever is lost by asking its peers, in turn, for the records that it
 // lacks.
 import ./history { Interval }
-import ./journal { Counts, Journal, covers }
+import ./journal { Counts, Journal, covers, resumes_from }
 import ./ledger { Ledger }
 import ./records { Movement, Record, Stamp, Station, Time }
 import ./replay { Replay }
@@ -34,6 +34,7 @@ pub type Node { disk: Disk, pub readonly ledger: Ledger, polls: Size = 0 }
   claim every record: Record {
     @ledger.history.records.count_of(record) == if @disk.journal.has(record) { 1 } else { 0 }
   }
+  claim every method { @disk.station == old @disk.station }
   // A node never forgets a record.
   claim every method {
     every record: Record {
@@ -43,6 +44,13 @@ pub type Node { disk: Disk, pub readonly ledger: Ledger, polls: Size = 0 }
 
 // Whether this record is in the node's figures.
 pub spec fn Node.has(self, record: Record) -> Bool { @ledger.history.records.count_of(record) > 0 }
+
+// Whether `records` has just this node's records beyond these counts, with no gaps.
+spec fn Node.has_beyond(self, counts: [Size], records: [Record]) -> Bool {
+  resumes_from(records, counts) and every record: Record {
+    records.count_of(record) == if @has(record) and not covers(counts, record) { 1 } else { 0 }
+  }
+}
 
 // Where a restarted node found its records, and what it replayed to put them together.
 pub data Recovery { from_snapshot: Size, from_journal: Size, replay: Replay? }
@@ -56,13 +64,13 @@ pub fn Node.new(station: Station, station_count: Size, interval: Interval) -> No
 }
 
 pub fn Node.crash(take self) -> Disk {
-  claim result.journal == old @disk.journal
+  claim result.station == old @disk.station and result.journal == old @disk.journal
 
   @disk
 }
 
 pub fn Disk.restart(take self) -> (Node, Recovery) {
-  claim result.0.disk.journal == old @journal
+  claim result.0.disk.station == old @station and result.0.disk.journal == old @journal
 
   var ledger = @snapshot
   unsaved = @journal.beyond(@snapshot_counts)
@@ -82,6 +90,12 @@ pub fn Node.weigh(edit self, time: Time, movement: Movement) -> (Record, Reactio
   claim not (old self).has(result.0)
   claim every record: Record {
     @has(record) == ((old self).has(record) or record == result.0)
+  }
+
+  // It's sent to every other station.
+  claim every peer in 0..@disk.journal.station_count() {
+    peer == @disk.station
+      or result.1.messages.any(sent => sent.to == peer and sent.body == :records([result.0]))
   }
 
   stamp = Stamp { time, station: @disk.station, ticket: @counts()[@disk.station] + 1 }
@@ -104,6 +118,16 @@ pub fn Node.receive(edit self, message: Message) -> Reaction {
   }
 
   claim if message.body is :records(sent) { @disk.journal.took_in(old @disk.journal, sent) }
+
+  // A request is answered with just the records that its sender lacks, in an order that it accepts.
+  claim if message.body is :request(counts) {
+    match result.messages {
+      [] => every record: Record { not @has(record) or covers(counts, record) }
+      [answer] =>
+        answer.to == message.from and answer.body is :records(sent) and @has_beyond(counts, sent)
+      else => false
+    }
+  }
 
   match message.body {
     :records(records) => Reaction { replay: @learn(records) }
@@ -151,3 +175,18 @@ fn Node.learn(edit self, records: [Record]) -> Replay? {
 // A snapshot copies the whole ledger, so waiting until that has grown by a quarter keeps the cost
 // of all the snapshots in proportion to the number of records.
 fn is_snapshot_due(saved: Size, known: Size) -> Bool { known - saved >= max(saved / 4, 4) }
+
+// If a poll and its answer both get through, the node has caught up with that peer. It has each of
+// the peer's records, unless it had that ticket already.
+pub fn one_answer_is_enough(take node: Node, take peer: Node) -> ProofOnly<Bool> {
+  claim result
+
+  spec before = node
+  request = node.poll() else return proof_only(node.disk.journal.station_count() <= 1)
+  if peer.receive(request).messages is [answer] { _ = node.receive(answer) }
+  proof_only(
+    every record: Record {
+      not peer.has(record) or node.has(record) or before.disk.journal.has_ticket(record)
+    }
+  )
+}

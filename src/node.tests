@@ -41,6 +41,14 @@ test "a node passes on the records of a station that can't be reached" {
   expect port.ledger.yard.contents(0) == truckload
 }
 
+test "a node polls each of its peers in turn" {
+  station = each(0..4)
+  var node = Node(station, 4, 4), asked = List<Station>()
+  for _ in 0..6 { asked.push(node.poll()?.to else panic("it has peers")) }
+  expect (asked[..3] + [station]).sorted() == [0, 1, 2, 3]
+  expect asked[3..] == asked[..3]
+}
+
 test "a node on its own sends nothing" {
   var pit = Node(0, 1, 4)
   expect pit.weigh(10, :load(0, truckload)).1.messages.is_empty()
