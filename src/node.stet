@@ -4,7 +4,7 @@
 import ./history { Interval }
 import ./journal { Counts, Journal, covers, resumes_from }
 import ./ledger { Ledger }
-import ./records { Movement, Record, Stamp, Station, Time }
+import ./records { Movement, Pile, Record, Stamp, Station, Time }
 import ./replay { Replay }
 
 pub type Body =
@@ -188,5 +188,40 @@ pub fn one_answer_is_enough(take node: Node, take peer: Node) -> ProofOnly<Bool>
     every record: Record {
       not peer.has(record) or node.has(record) or before.disk.journal.has_ticket(record)
     }
+  )
+}
+
+// Two nodes that have the same records show the same figures, whatever order those arrived in, and
+// whatever crashes there were.
+pub proof fn same_records_give_same_figures(a: Node, b: Node) {
+  require every record: Record { a.has(record) == b.has(record) }
+
+  claim a.ledger.history.records == b.ledger.history.records
+  claim a.ledger.history.cargoes == b.ledger.history.cargoes
+  claim every pile: Pile { a.ledger.yard.contents(pile) == b.ledger.yard.contents(pile) }
+
+  stamps_are_unique(b)
+  ledger.same_records_give_same_figures(a.ledger, b.ledger)
+}
+
+// A stamp names one place in the journal, so a node never has two records with the same stamp.
+pub proof fn stamps_are_unique(node: Node) {
+  claim every one in node.ledger.history.records {
+    every other in node.ledger.history.records { one.stamp != other.stamp or one == other }
+  }
+}
+
+// A node comes back from a crash with the figures that it had, so it has no revision to report.
+pub fn a_crash_changes_no_figure(node: Node) -> ProofOnly<Bool> {
+  claim result
+
+  (restarted, _) = (copy node).crash().restart()
+  proof same_records_give_same_figures(node, restarted)
+  proof_only(
+    restarted.ledger.history.records == node.ledger.history.records
+      and restarted.ledger.history.cargoes == node.ledger.history.cargoes
+      and every pile: Pile {
+        restarted.ledger.yard.contents(pile) == node.ledger.yard.contents(pile)
+      }
   )
 }
