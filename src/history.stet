@@ -38,12 +38,18 @@ pub spec fn History.precedes(self, next: Record) -> Bool {
   every record in @records { record.stamp <= next.stamp }
 }
 
+// Whether the history has this record, and says that it carried this ore.
+pub spec fn History.shows(self, record: Record, cargo: Ore) -> Bool {
+  any at in 0..@records.size { @records[at] == record and @cargoes[at] == cargo }
+}
+
 pub fn History.new() -> History { History {} }
 
 pub fn History.push(edit self, record: Record, cargo: Ore) {
   proved require @precedes(record)
   proved require exact(cargo) == carried(@records, record.movement)
   claim @records == old @records + [record]
+  claim @cargoes == old @cargoes + [cargo]
 
   @records.push(record)
   @cargoes.push(cargo)
@@ -51,7 +57,7 @@ pub fn History.push(edit self, record: Record, cargo: Ore) {
 
 pub fn History.save_checkpoint(edit self, take yard: Yard) {
   proved require yard.is_after(@records)
-  claim @records == old @records
+  claim @records == old @records and @cargoes == old @cargoes
 
   @checkpoints.push(Checkpoint { position: @records.size, yard })
 }
@@ -64,7 +70,7 @@ pub fn History.cargo_of(self, record: Record) -> Ore? {
 // Keeps the first `position` records, and returns the rest.
 pub fn History.rewind(edit self, position: Size) -> Tail {
   require position <= @records.size
-  claim @records == (old @records)[..position]
+  claim @records == (old @records)[..position] and @cargoes == (old @cargoes)[..position]
   claim result.records == (old @records)[position..]
   claim result.cargoes == (old @cargoes)[position..]
   claim every checkpoint in result.checkpoints { checkpoint.is_true_of(old @records) }

@@ -2,7 +2,7 @@
 import ./history { History, Interval }
 import ./ore { Ore }
 import ./records { Pile, Record }
-import ./replay { Replay }
+import ./replay { Replay, reports_changes }
 import ./yard { Yard }
 
 pub type Ledger { pub readonly history: History, pub readonly yard: Yard, interval: Interval }
@@ -21,6 +21,9 @@ pub fn Ledger.merge(edit self, arrivals: [Record]) -> Replay? {
   // No record is lost, changed or entered twice.
   claim is_permutation(@history.records, old @history.records + arrivals)
 
+  // Every cargo that changes is reported, with what it was and what it is now.
+  claim reports_changes(result?.revisions else [], old @history, @history)
+
   in_order = arrivals.sorted_by(record => record.stamp)
   late_count = in_order.partition_point(record => @is_late(record))
   var outcome: Replay? = none
@@ -31,6 +34,7 @@ pub fn Ledger.merge(edit self, arrivals: [Record]) -> Replay? {
   for at in late_count..in_order.size {
     invariant is_permutation(@history.records, old @history.records + in_order[..at])
     invariant at == in_order.size or @history.precedes(in_order[at])
+    invariant reports_changes(outcome?.revisions else [], old @history, @history)
 
     @append(in_order[at])
   }
@@ -46,6 +50,7 @@ fn Ledger.is_late(self, record: Record) -> Bool {
 fn Ledger.append(edit self, record: Record) {
   proved require @history.precedes(record)
   claim @history.records == old @history.records + [record]
+  claim (old @history.cargoes).is_prefix_of(@history.cargoes)
 
   cargo = @yard.cargo(record.movement)
   @yard.apply(record.movement, cargo)

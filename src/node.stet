@@ -5,7 +5,7 @@ import ./history { Interval }
 import ./journal { Counts, Journal, covers, resumes_from }
 import ./ledger { Ledger }
 import ./records { Movement, Pile, Record, Stamp, Station, Time }
-import ./replay { Replay }
+import ./replay { Replay, reports_changes }
 
 pub type Body =
   | request(Counts)  // The sender has this many tickets from each station, and wants the rest.
@@ -45,6 +45,11 @@ pub type Node { disk: Disk, pub readonly ledger: Ledger, polls: Size = 0 }
 // Whether this record is in the node's figures.
 pub spec fn Node.has(self, record: Record) -> Bool { @ledger.history.records.count_of(record) > 0 }
 
+// Whether the reaction has a revision for each figure that changed, and for no other.
+pub spec fn Reaction.reports(self, before: Node, after: Node) -> Bool {
+  reports_changes(@replay?.revisions else [], before.ledger.history, after.ledger.history)
+}
+
 // Whether `records` has just this node's records beyond these counts, with no gaps.
 spec fn Node.has_beyond(self, counts: [Size], records: [Record]) -> Bool {
   resumes_from(records, counts) and every record: Record {
@@ -83,6 +88,7 @@ pub fn Node.counts(self) -> Counts { @disk.journal.counts() }
 
 // Gives a weighing the station's next ticket number.
 pub fn Node.weigh(edit self, time: Time, movement: Movement) -> (Record, Reaction) {
+  claim result.1.reports(old self, self)
   claim result.0.movement == movement
   claim result.0.stamp.time == time and result.0.stamp.station == @disk.station
 
@@ -105,6 +111,8 @@ pub fn Node.weigh(edit self, time: Time, movement: Movement) -> (Record, Reactio
 }
 
 pub fn Node.receive(edit self, message: Message) -> Reaction {
+  claim result.reports(old self, self)
+
   // A node learns only what it's sent.
   claim every record: Record {
     not @has(record)
@@ -141,6 +149,8 @@ pub fn Node.receive(edit self, message: Message) -> Reaction {
 
 // Asks the next peer for what this node lacks. Returns none if it has no peers.
 pub fn Node.poll(edit self) -> Message? {
+  claim identical(@ledger, old @ledger)
+
   peers = @peers()
   if peers.is_empty() { return none }
   peer = peers[(@disk.station + @polls) % peers.size]
@@ -159,6 +169,7 @@ fn Node.peers(self) -> List<Station> {
 }
 
 fn Node.learn(edit self, records: [Record]) -> Replay? {
+  claim reports_changes(result?.revisions else [], old @ledger.history, @ledger.history)
   claim @disk.journal.took_in(old @disk.journal, records)
   claim if records is [record] and (old @disk.journal).awaits(record) { @has(record) }
 
@@ -224,4 +235,27 @@ pub fn a_crash_changes_no_figure(node: Node) -> ProofOnly<Bool> {
         restarted.ledger.yard.contents(pile) == node.ledger.yard.contents(pile)
       }
   )
+}
+
+// No figure changes in silence. Wherever a record has moved to in the history, if it now carries
+// something else, the reaction has a revision from the old figure to the new one.
+pub proof fn no_change_is_silent(
+  before: Node,
+  reaction: Reaction,
+  after: Node,
+  from: Size,
+  to: Size,
+) {
+  spec was = before.ledger.history
+  spec now = after.ledger.history
+
+  require reaction.reports(before, after)
+  require from < was.records.size, to < now.records.size
+  require was.records[from] == now.records[to], was.cargoes[from] != now.cargoes[to]
+
+  claim reaction.replay is some(replay) and any revision in replay.revisions {
+    revision.record == now.records[to]
+      and revision.was == was.cargoes[from]
+      and revision.now == now.cargoes[to]
+  }
 }

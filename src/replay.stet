@@ -18,6 +18,30 @@ pub data Replay {
   revisions: List<Revision> = [],  // These are in the order of their records.
 }
 
+// Whether each revision is a real change, and each record either carries what it did or has one.
+pub spec fn reports_changes(revisions: [Revision], before: History, after: History) -> Bool {
+  reports_changes_up_to(before.records.size, revisions, before, after)
+}
+
+// The same, for just the first `count` records of `before`.
+spec fn reports_changes_up_to(
+  count: Int,
+  revisions: [Revision],
+  before: History,
+  after: History,
+) -> Bool {
+  (every revision in revisions {
+    revision.was != revision.now
+      and before.shows(revision.record, revision.was)
+      and after.shows(revision.record, revision.now)
+  })
+    and every at, record in before.records {
+      at >= count or after.shows(record, before.cargoes[at]) or any revision in revisions {
+        revision.record == record and revision.was == before.cargoes[at]
+      }
+    }
+}
+
 // `affected` has the new contents of each pile that may differ from what it held at this point in
 // the old history. A pile joins it when a change reaches it, and leaves at a checkpoint that it
 // matches.
@@ -44,6 +68,7 @@ pub fn insert_late(
   proved require yard.is_after(history.records)
   claim yard.is_after(history.records)
   claim is_permutation(history.records, old history.records + late)
+  claim reports_changes(result.revisions, old history, history)
 
   spec before = history.records
   var replayer = Replayer { outcome: Replay { late: late.size, known: history.records.size } }
@@ -55,6 +80,12 @@ pub fn insert_late(
     invariant next_late == late.size or history.precedes(late[next_late])
     invariant next_old == tail.records.size or history.precedes(tail.records[next_old])
     invariant every checkpoint in tail.checkpoints { checkpoint.is_true_of(before) }
+    invariant reports_changes_up_to(
+      start + next_old,
+      replayer.outcome.revisions,
+      old history,
+      history,
+    )
 
     if goes_first(late[next_late..], tail.records[next_old..]) {
       replayer.add_late(edit history, late[next_late], proof_only(before[..start + next_old]))
@@ -95,6 +126,8 @@ fn Replayer.add_late(
   proved require @accounts_for(history.records, before)
   claim @accounts_for(history.records, before)
   claim history.records == old history.records + [record]
+  claim (old history.cargoes).is_prefix_of(history.cargoes)
+  claim @outcome.revisions == old @outcome.revisions
 
   movement = record.movement
   if movement.source() is some(from) { @rewind_pile(history, from) }
@@ -122,6 +155,12 @@ fn Replayer.put_back(
   proved require exact(was) == carried(before, record.movement)
   claim @accounts_for(history.records, before + [record])
   claim history.records == old history.records + [record]
+  claim (old history.cargoes).is_prefix_of(history.cargoes)
+  claim if history.cargoes.last() is some(now) and now != was {
+    @outcome.revisions == old @outcome.revisions + [Revision { record, was, now }]
+  } else {
+    @outcome.revisions == old @outcome.revisions
+  }
 
   movement = record.movement
   var now = was
