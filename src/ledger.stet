@@ -24,6 +24,13 @@ pub fn Ledger.merge(edit self, arrivals: [Record]) -> Replay? {
   // Every cargo that changes is reported, with what it was and what it is now.
   claim reports_changes(result?.revisions else [], old @history, @history)
 
+  // A pile is only rewound if a late record reaches it, directly or through a changed cargo.
+  claim if result is some(done) {
+    done.rewound_only_for(
+      arrivals.filter(arrival => (old @history.records).any(known => arrival.stamp < known.stamp))
+    )
+  }
+
   in_order = arrivals.sorted_by(record => record.stamp)
   late_count = in_order.partition_point(record => @is_late(record))
   var outcome: Replay? = none

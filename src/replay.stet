@@ -42,10 +42,27 @@ spec fn reports_changes_up_to(
     }
 }
 
+pub spec fn involves(record: Record, pile: Pile) -> Bool {
+  match record.movement {
+    :load(only, _) | :ship(only, _) => only == pile
+    :transfer(from, to, _) => from == pile or to == pile
+  }
+}
+
+// Whether each pile that was rewound is named by a late record, or by one whose cargo changed.
+pub spec fn Replay.rewound_only_for(self, late: [Record]) -> Bool {
+  every pile in @piles {
+    late.any(record => involves(record, pile))
+      or @revisions.any(revision => involves(revision.record, pile))
+  }
+}
+
 // `affected` has the new contents of each pile that may differ from what it held at this point in
 // the old history. A pile joins it when a change reaches it, and leaves at a checkpoint that it
 // matches.
 type Replayer { affected: Map<Pile, Ore> = Map(), outcome: Replay }
+  // No pile is recomputed without being listed as rewound.
+  claim every pile, _ in @affected { @outcome.piles.has(pile) }
 
 // Whether `affected` has the right contents after `records`, and every other pile holds just what
 // it did after `before`, which is the same part of history without the late records.
@@ -69,6 +86,7 @@ pub fn insert_late(
   claim yard.is_after(history.records)
   claim is_permutation(history.records, old history.records + late)
   claim reports_changes(result.revisions, old history, history)
+  claim result.rewound_only_for(late)
 
   spec before = history.records
   var replayer = Replayer { outcome: Replay { late: late.size, known: history.records.size } }
@@ -80,6 +98,7 @@ pub fn insert_late(
     invariant next_late == late.size or history.precedes(late[next_late])
     invariant next_old == tail.records.size or history.precedes(tail.records[next_old])
     invariant every checkpoint in tail.checkpoints { checkpoint.is_true_of(before) }
+    invariant replayer.outcome.rewound_only_for(late)
     invariant reports_changes_up_to(
       start + next_old,
       replayer.outcome.revisions,
@@ -128,6 +147,7 @@ fn Replayer.add_late(
   claim history.records == old history.records + [record]
   claim (old history.cargoes).is_prefix_of(history.cargoes)
   claim @outcome.revisions == old @outcome.revisions
+  claim every pile in @outcome.piles { (old @outcome.piles).has(pile) or involves(record, pile) }
 
   movement = record.movement
   if movement.source() is some(from) { @rewind_pile(history, from) }
@@ -160,6 +180,10 @@ fn Replayer.put_back(
     @outcome.revisions == old @outcome.revisions + [Revision { record, was, now }]
   } else {
     @outcome.revisions == old @outcome.revisions
+  }
+
+  claim every pile in @outcome.piles {
+    (old @outcome.piles).has(pile) or (history.cargoes.last() != was and involves(record, pile))
   }
 
   movement = record.movement
