@@ -95,6 +95,30 @@ test "every estimate, revision and table of ore is printed as the model says" (w
   })
 }
 
+test "a station that's down shows nothing, and a step that changes nothing is passed over"
+    with scenarios {
+  input = """
+    stations pit
+    piles north
+    08:00 pit reconnect
+    08:01 pit restart
+    08:02 pit disconnect
+    08:03 pit disconnect
+    08:04 pit crash
+    08:05 pit crash
+    08:06 pit show
+    """
+  with_tool(() => {
+    expect run_command("run -", input: input).stdout.split_text("\n\n")[0].lines() == [
+      "08:02:00 [pit] is disconnected",
+      "08:04:00 [pit] crashes",
+      "08:06:00 [pit] is down, and has nothing to show",
+      "08:06:00 [pit] is reconnected",
+      "08:06:00 [pit] restarts from its snapshot, and replays 0 of 0 records",
+    ]
+  })
+}
+
 test "the heaviest weights are moved and printed exactly" with scenarios {
   input = """
     stations a b

@@ -32,9 +32,12 @@ test "a disconnection at either end stops new messages, and those on their way" 
   station = each(0, 1)
   var network = Network(Faults { loss: 0, repeats: 0, max_delay: 20 }, 1)
   network.send(0, numbered(0))
+  network.send(0, numbered(1))
   network.disconnect(station)
   expect network.deliver() is none
+  expect network.deliver() is none
   expect network.carry_a_thousand().is_empty()
+  expect network.traffic == Traffic { sent: 1002, lost: 1002 }
   network.reconnect(station)
   expect network.carry_a_thousand().size == 1000
 }

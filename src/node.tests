@@ -77,3 +77,10 @@ test "a restart gives the same figures, and never reuses a ticket number" {
   pit = node
   expect pit.weigh(99, :ship(0, 1)).0.stamp.ticket == weighings + 1
 }
+
+test "a restart counts the snapshot's records that a late one makes it replay" {
+  var pit = Node(0, 1, 100)
+  for time in [10, 20, 30, 40, 15] { _ = pit.weigh(time, :load(0, truckload)) }
+  (_, recovery) = pit.crash().restart()
+  expect (recovery.from_snapshot, recovery.from_journal, recovery.replayed()) == (4, 1, 5)
+}

@@ -56,6 +56,12 @@ test "a step that makes no sense is refused" {
   expect problem_with("08:00 pit load north 10 11") == :too_rich
   expect problem_with("08:00 pit transfer north north 1") == :same_pile
   expect problem_with("08:00 pit ship north 1 weighed 08:00:01") == :weighed_later
+  expect problem_with("08:00 pit ship north 1 weighed 07:60") == :bad_time
+}
+
+test "a ticket may be keyed in as it's weighed" {
+  expect parse(header + "08:00 pit ship north 1 weighed 08:00")
+    == parse(header + "08:00 pit ship north 1")
 }
 
 test "the loads may add up to the largest number, and no more" {

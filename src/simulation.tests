@@ -75,6 +75,12 @@ test "a crash loses neither an unsent weighing nor one that's made while the nod
   expect rock_shown(steps) == [none, 150]
 }
 
+test "nodes poll once a minute, or once in twice the delay if that's longer" {
+  (max_delay, period) = each((u32(0), 60), (u32(30), 60), (u32(31), 62))
+  settings = Settings { ..calm, faults: Faults { ..calm.faults, max_delay } }
+  expect Simulation(Scenario { mine: small_mine, steps: [] }, settings).poll_period == period
+}
+
 test "the worst network and the latest time still come to an end" {
   faults = Faults { loss: 99, repeats: 100, max_delay: u32.max_value() }
   steps = "00:00 pit load north 100 30\n4294967295:59:59 pit load north 1 1"
