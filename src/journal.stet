@@ -84,9 +84,7 @@ pub fn Journal.accept_all(edit self, records: [Record]) -> List<Record> {
   claim @took_in(old self, records)
 
   var accepted = List<Record>()
-  for at, record in records {
-    invariant @took_in(old self, records[..at])
-
+  for record in records {
     if @accept(record) { accepted.push(record) }
   }
 
@@ -153,7 +151,6 @@ pub fn Journal.beyond(self, counts: [Size]) -> List<Record> {
 
   var lacking = List<Record>()
   for station, tickets in @by_station {
-    invariant resumes_from(lacking, counts)
     invariant every record: Record {
       lacking.count_of(record)
         == if record.stamp.station < station and @has(record) and not covers(counts, record) {

@@ -211,6 +211,7 @@ pub proof fn same_records_give_same_figures(a: Node, b: Node) {
   claim a.ledger.history.cargoes == b.ledger.history.cargoes
   claim every pile: Pile { a.ledger.yard.contents(pile) == b.ledger.yard.contents(pile) }
 
+  // This is what the ledger's proof has to assume.
   stamps_are_unique(b)
   ledger.same_records_give_same_figures(a.ledger, b.ledger)
 }

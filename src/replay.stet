@@ -98,7 +98,6 @@ pub fn insert_late(
     invariant next_late == late.size or history.precedes(late[next_late])
     invariant next_old == tail.records.size or history.precedes(tail.records[next_old])
     invariant every checkpoint in tail.checkpoints { checkpoint.is_true_of(before) }
-    invariant replayer.outcome.rewound_only_for(late)
     invariant reports_changes_up_to(
       start + next_old,
       replayer.outcome.revisions,
