@@ -122,10 +122,10 @@ pub proof fn flags_are_up_to_date(history: History, at: Size) {
   require at < history.records.size
 
   spec movement = history.records[at].movement
-  spec lacking = if movement.source() is some(from) {
-    movement.weight() - contents(history.records[..at], from).rock
-  } else {
-    0
+  spec lacking = match movement {
+    :load(_, _) => 0
+    :transfer(from, _, wanted) | :ship(from, wanted) =>
+      wanted - contents(history.records[..at], from).rock
   }
 
   claim if movement.shortfall(history.cargoes[at]) is some(short) {

@@ -63,6 +63,7 @@ pub spec fn Journal.has_reached(self, counts: [Size]) -> Bool {
 }
 
 pub fn Journal.new(station_count: Size) -> Journal {
+  claim result.by_station.size == station_count
   claim every record: Record { not result.has(record) }
 
   Journal { by_station: List.filled(station_count, List<Record>()) }

@@ -34,7 +34,11 @@ pub type Node { disk: Disk, pub readonly ledger: Ledger, polls: Size = 0 }
   claim every record: Record {
     @ledger.history.records.count_of(record) == if @disk.journal.has(record) { 1 } else { 0 }
   }
-  claim every method { @disk.station == old @disk.station }
+  // It stays the same station, with the same peers.
+  claim every method {
+    @disk.station == old @disk.station
+      and @disk.journal.station_count() == (old @disk.journal).station_count()
+  }
   // A node never forgets a record.
   claim every method {
     every record: Record {
@@ -63,6 +67,9 @@ pub data Recovery { from_snapshot: Size, from_journal: Size, replay: Replay? }
 pub fn Recovery.replayed(self) -> Int { @from_journal + (@replay?.replayed else 0) }
 
 pub fn Node.new(station: Station, station_count: Size, interval: Interval) -> Node {
+  claim result.disk.station == station and result.disk.journal.station_count() == station_count
+  claim every record: Record { not result.has(record) }
+
   journal = Journal(station_count)
   disk = Disk { station, journal, snapshot: Ledger(interval), snapshot_counts: journal.counts() }
   Node { disk, ledger: Ledger(interval) }

@@ -34,6 +34,7 @@ pub fn Ore.scoop(self, wanted: Kilograms) -> Ore {
 
   // Rounding never leaves the pile with negative phosphate, or with more phosphate than rock.
   claim @contains(result)
+  claim 0 <= @phosphate - result.phosphate <= @rock - result.rock
 
   if wanted >= @rock { return self }
   phosphate = @phosphate.mul_div(wanted, @rock, :half_up) else never
