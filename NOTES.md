@@ -23,6 +23,8 @@
    reported.
 6. Stations that have the same records show the same figures, whatever order those arrived in.
 7. No weighing is lost or counted twice, whatever the outages, crashes, and lost or repeated messages.
+8. A run never exits with 0 unless every station has every weighing in the scenario, and the figures
+   that replaying those gives.
 
 ## Other rules
 - Half a kilogram of phosphate rounds up, in favor of the removal. Piles start empty.
@@ -30,6 +32,8 @@
 - A weighing at a station that's down waits on paper. It's keyed in at the restart, with its own time.
 - A station announces revisions only of its own tickets. The summary shows each revised shipment's first
   estimate at that station and its final figures, even if the revisions cancelled out.
+- A revision in the timeline ends with the change in phosphate, with a minus sign for a fall and
+  otherwise a plus sign.
 - A record counts as replayed when a node that already had it applies it to a pile again, after a late
   record or a restart. Stepping over other piles' records and saving checkpoints aren't counted.
 - A late record can put checkpoints closer together or further apart than `--checkpoint-every`.
