@@ -1,4 +1,5 @@
 import ./helpers { load, ship, transfer }
+import ./ledger { Ledger }
 
 test "piles are restored alike wherever the last checkpoint is" {
   checkpoint_after = each(0..=4)
@@ -19,4 +20,11 @@ test "piles are restored alike wherever the last checkpoint is" {
   expect history.restore_pile(0) == Ore { rock: 500, phosphate: 100 }
   expect history.restore_pile(1) == Ore { rock: 900, phosphate: 270 }
   expect history.restore_yard() == yard
+}
+
+test "tickets that are keyed in newest first don't each get a checkpoint" {
+  var ledger = Ledger(10)
+  _ = ledger.merge(List.filled_by(9, at => load(at, 0, 100, 30)))
+  for at in reverse 9..200 { _ = ledger.merge([load(at, 0, 100, 30)]) }
+  expect ledger.history.checkpoints.size <= 20
 }

@@ -114,3 +114,9 @@ test "a long run of late records gets checkpoints of its own" {
   _ = ledger.merge(List.filled_by(1000, at => load(2 * at, 0, 100, 30)))
   expect ledger.merge_late(load(2 * 995 + 1, 0, 100, 10)).replayed == 11
 }
+
+test "tickets that are keyed in newest first still get checkpoints" {
+  var ledger = Ledger(10)
+  for at in reverse 0..200 { _ = ledger.merge([load(2 * at, 0, 100, 30)]) }
+  expect ledger.merge_late(load(2 * 198 + 1, 0, 100, 10)).replayed <= 20
+}
