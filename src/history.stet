@@ -4,7 +4,7 @@ import ./ore { Ore, no_ore }
 import ./records { Pile, Record, is_in_order }
 import ./yard { Yard }
 
-// How many records there should be from one checkpoint to the next.
+// The fewest records from one checkpoint to the next.
 pub type Interval = Int where it >= 1
 
 // The yard as it stood after the first `position` records.
@@ -14,6 +14,7 @@ pub type History {
   pub readonly records: List<Record> = [],
   pub readonly cargoes: List<Ore> = [],
   checkpoints: List<Checkpoint> = [],
+  interval: Interval,
 }
   claim is_in_order(@records)
   // Each record carried what it does in a full replay.
@@ -26,12 +27,22 @@ pub type History {
   claim every j in 0..@checkpoints.size {
     every i in 0..j { @checkpoints[i].position <= @checkpoints[j].position }
   }
+  // Checkpoints are at least one interval apart, and no record is two intervals past the last one.
+  claim every i, checkpoint in @checkpoints {
+    @interval <= checkpoint.position - position_before(@checkpoints, i) < 2 * @interval
+  }
+  claim @records.size - position_before(@checkpoints, @checkpoints.size) < 2 * @interval
 
 // The part of a history that was rewound. Its earliest checkpoint is last, ready to be popped.
 pub data Tail { records: List<Record>, cargoes: List<Ore>, checkpoints: List<Checkpoint> }
 
 pub spec fn Checkpoint.is_true_of(self, records: [Record]) -> Bool {
   @position <= records.size and @yard.is_after(records[..@position])
+}
+
+// The position of the checkpoint before this one, or else the start of history.
+spec fn position_before(checkpoints: [Checkpoint], index: Int) -> Int {
+  checkpoints.get(index - 1)?.position else 0
 }
 
 pub spec fn History.precedes(self, next: Record) -> Bool {
@@ -43,7 +54,7 @@ pub spec fn History.shows(self, record: Record, cargo: Ore) -> Bool {
   any at in 0..@records.size { @records[at] == record and @cargoes[at] == cargo }
 }
 
-pub fn History.new() -> History { History {} }
+pub fn History.new(interval: Interval) -> History { History { interval } }
 
 pub fn History.push(edit self, record: Record, cargo: Ore) {
   proved require @precedes(record)
@@ -85,9 +96,7 @@ fn History.last_checkpoint_position(self) -> Size { @checkpoints.last()?.positio
 
 pub fn History.since_checkpoint(self) -> [Record] { @records[@last_checkpoint_position()..] }
 
-pub fn History.is_checkpoint_due(self, interval: Interval) -> Bool {
-  @since_checkpoint().size >= interval
-}
+pub fn History.is_checkpoint_due(self) -> Bool { @since_checkpoint().size >= @interval }
 
 // Works out what one pile holds at the end, starting from the last checkpoint. It needs no other
 // pile, since what each transfer carried is on record.

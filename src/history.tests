@@ -3,7 +3,7 @@ import ./ledger { Ledger }
 
 test "piles are restored alike wherever the last checkpoint is" {
   checkpoint_after = each(0..=4)
-  var history = History(), yard = Yard()
+  var history = History(4), yard = Yard()
   for record in [
     load(1, 0, 1000, 200),
     transfer(2, 0, 1, 500),

@@ -5,12 +5,12 @@ import ./records { Pile, Record }
 import ./replay { Replay, reports_changes }
 import ./yard { Yard }
 
-pub type Ledger { pub readonly history: History, pub readonly yard: Yard, interval: Interval }
+pub type Ledger { pub readonly history: History, pub readonly yard: Yard }
   // Every pile holds what it does after a full replay.
   claim @yard.is_after(@history.records)
 
 pub fn Ledger.new(interval: Interval) -> Ledger {
-  Ledger { history: History(), yard: Yard(), interval }
+  Ledger { history: History(interval), yard: Yard() }
 }
 
 pub fn Ledger.size(self) -> Size { @history.records.size }
@@ -35,7 +35,7 @@ pub fn Ledger.merge(edit self, arrivals: [Record]) -> Replay? {
   late_count = in_order.partition_point(record => @is_late(record))
   var outcome: Replay? = none
   if late_count > 0 {
-    outcome = replay.insert_late(edit @history, edit @yard, in_order[..late_count], @interval)
+    outcome = replay.insert_late(edit @history, edit @yard, in_order[..late_count])
   }
 
   for at in late_count..in_order.size {
@@ -62,7 +62,7 @@ fn Ledger.append(edit self, record: Record) {
   cargo = @yard.cargo(record.movement)
   @yard.apply(record.movement, cargo)
   @history.push(record, cargo)
-  if @history.is_checkpoint_due(@interval) { @history.save_checkpoint(@yard) }
+  if @history.is_checkpoint_due() { @history.save_checkpoint(@yard) }
 }
 
 // Two ledgers that have the same records show the same figures, however the records arrived and

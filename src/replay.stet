@@ -1,7 +1,7 @@
 // Partial replay. History is rewound to the first late record and then put back in order. Only the
 // piles that a change has reached are recomputed, and every other record keeps the cargo it had.
 import ./full_replay { carried, changed, contents, exact }
-import ./history { History, Interval }
+import ./history { History }
 import ./ore { Ore }
 import ./records { Movement, Pile, Record, is_in_order }
 import ./yard { Yard }
@@ -74,12 +74,7 @@ spec fn Replayer.accounts_for(self, records: [Record], before: [Record]) -> Bool
 }
 
 // Fits `late`, which is in order, into the history, and brings `yard` up to date.
-pub fn insert_late(
-  edit history: History,
-  edit yard: Yard,
-  late: [Record],
-  interval: Interval,
-) -> Replay {
+pub fn insert_late(edit history: History, edit yard: Yard, late: [Record]) -> Replay {
   require late.size > 0
   proved require is_in_order(late)
   proved require yard.is_after(history.records)
@@ -108,7 +103,7 @@ pub fn insert_late(
     if goes_first(late[next_late..], tail.records[next_old..]) {
       replayer.add_late(edit history, late[next_late], proof_only(before[..start + next_old]))
       next_late += 1
-      if history.is_checkpoint_due(interval) { history.save_checkpoint(history.restore_yard()) }
+      if history.is_checkpoint_due() { history.save_checkpoint(history.restore_yard()) }
     } else {
       replayer.put_back(
         edit history,
