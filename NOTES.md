@@ -19,8 +19,8 @@
    would give.
 4. A removal is flagged exactly when it's larger than the pile was at that time, by all the records
    that have arrived so far.
-5. A late record only rewinds the piles that it affects, and every shipment that it changes is
-   reported.
+5. A late record only rewinds the piles that it affects, to a checkpoint that's less than two
+   intervals back, and every shipment that it changes is reported.
 6. Stations that have the same records show the same figures, whatever order those arrived in.
 7. No weighing is lost or counted twice, whatever the outages, crashes, and lost or repeated messages.
 8. A run never exits with 0 unless every station has every weighing in the scenario, and the figures
@@ -36,7 +36,8 @@
   otherwise a plus sign.
 - A record counts as replayed when a node that already had it applies it to a pile again, after a late
   record or a restart. Stepping over other piles' records and saving checkpoints aren't counted.
-- A late record can put checkpoints closer together or further apart than `--checkpoint-every`.
+- Checkpoints are `--checkpoint-every` records apart. Late records can stretch a gap, which is halved
+  when it reaches twice that.
 - A node polls one peer a minute, or once in twice `--delay` if that's longer. It ignores a record that
   has overtaken an earlier ticket from the same station, and fetches both by polling.
 - A message counts as lost if the network drops it, or either end is disconnected. One that reaches a

@@ -62,11 +62,19 @@ pub fn History.push(edit self, record: Record, cargo: Ore) {
   claim @records == old @records + [record]
   claim @cargoes == old @cargoes + [cargo]
 
+  // Late records can stretch the gap after a checkpoint, so it's halved as it reaches two
+  // intervals.
+  if @since_checkpoint().size + 1 - @interval == @interval {
+    position = @last_checkpoint_position() + @interval
+    @checkpoints.push(Checkpoint { position, yard: @restore_yard(position) })
+  }
+
   @records.push(record)
   @cargoes.push(cargo)
 }
 
 pub fn History.save_checkpoint(edit self, take yard: Yard) {
+  require @is_checkpoint_due()
   proved require yard.is_after(@records)
   claim @records == old @records and @cargoes == old @cargoes
 
@@ -87,7 +95,10 @@ pub fn History.rewind(edit self, position: Size) -> Tail {
   claim every checkpoint in result.checkpoints { checkpoint.is_true_of(old @records) }
 
   var checkpoints = List<Checkpoint>()
-  while @last_checkpoint_position() > position { checkpoints.push(@checkpoints.pop() else never) }
+  while @checkpoints.last() is some(last) and last.position > position {
+    checkpoints.push(@checkpoints.pop() else never)
+  }
+
   Tail { records: @records.split_off(position), cargoes: @cargoes.split_off(position), checkpoints }
 }
 
@@ -113,12 +124,13 @@ pub fn History.restore_pile(self, pile: Pile) -> Ore {
   held
 }
 
-// Works out what every pile holds at the end, starting from the last checkpoint.
-pub fn History.restore_yard(self) -> Yard {
-  claim result.is_after(@records)
+// Works out what every pile held after the first `position` records, from the last checkpoint.
+fn History.restore_yard(self, position: Size) -> Yard {
+  require @last_checkpoint_position() <= position <= @records.size
+  claim result.is_after(@records[..position])
 
   var yard = @checkpoints.last()?.yard else Yard()
-  for at in @last_checkpoint_position()..@records.size {
+  for at in @last_checkpoint_position()..position {
     yard.apply(@records[at].movement, @cargoes[at])
   }
 

@@ -19,7 +19,7 @@ data Options {
   loss: LossPercent = 10,           // the percentage of messages that are lost
   repeats: Percent = 5,             // the percentage of messages that arrive twice
   delay: u32 = 20,                  // the most seconds that a message takes
-  checkpoint_every: Interval = 16,  // the records between checkpoints
+  checkpoint_every: Interval = 16,  // the fewest records between checkpoints
   quiet: Bool,                      // print the summary without the timeline
   command: Command,
 }

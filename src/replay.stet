@@ -103,7 +103,6 @@ pub fn insert_late(edit history: History, edit yard: Yard, late: [Record]) -> Re
     if goes_first(late[next_late..], tail.records[next_old..]) {
       replayer.add_late(edit history, late[next_late], proof_only(before[..start + next_old]))
       next_late += 1
-      if history.is_checkpoint_due() { history.save_checkpoint(history.restore_yard()) }
     } else {
       replayer.put_back(
         edit history,
