@@ -72,6 +72,17 @@ test "revisions too small to show in the grade are reported, even if they cancel
   })
 }
 
+test "--checkpoint-every sets how far back a late record goes, also after a crash" with scenarios {
+  (interval, replayed) = each((1, 1), (4, 2), (7, 3), (10, 10))
+  loads = List.filled_by(10, hour => "{hour}:00 pit load north 100 30\n").join("")
+  late = "10:00 pit crash\n11:00 pit load north 100 10 weighed 08:30"
+  with_tool(() => {
+    input = "stations pit\npiles north\n{loads}{late}"
+    expect run_command("run - --checkpoint-every {interval}", input: input).stdout
+      .contains("rewinds north and replays {replayed} of 10 records")
+  })
+}
+
 type Weighings = List<(Sketch, Small)> where it.size <= 40
 
 test "every estimate, revision and table of ore is printed as the model says" (weighings: Weighings)
