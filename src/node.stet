@@ -54,6 +54,16 @@ pub spec fn Reaction.reports(self, before: Node, after: Node) -> Bool {
   reports_changes(@replay?.revisions else [], before.ledger.history, after.ledger.history)
 }
 
+// Whether each message is from this node, and holds only records that it has.
+spec fn Node.vouches_for(self, messages: [Message]) -> Bool {
+  every message in messages {
+    message.from == @disk.station
+      and if message.body is :records(sent) {
+        every record in sent { @has(record) }
+      }
+  }
+}
+
 // Whether `records` has just this node's records beyond these counts, with no gaps.
 spec fn Node.has_beyond(self, counts: [Size], records: [Record]) -> Bool {
   resumes_from(records, counts) and every record: Record {
@@ -96,6 +106,7 @@ pub fn Node.counts(self) -> Counts { @disk.journal.counts() }
 // Gives a weighing the station's next ticket number.
 pub fn Node.weigh(edit self, time: Time, movement: Movement) -> (Record, Reaction) {
   claim result.1.reports(old self, self)
+  claim @vouches_for(result.1.messages)
   claim result.0.movement == movement
   claim result.0.stamp.time == time and result.0.stamp.station == @disk.station
 
@@ -119,6 +130,7 @@ pub fn Node.weigh(edit self, time: Time, movement: Movement) -> (Record, Reactio
 
 pub fn Node.receive(edit self, message: Message) -> Reaction {
   claim result.reports(old self, self)
+  claim @vouches_for(result.messages)
 
   // A node learns only what it's sent.
   claim every record: Record {
