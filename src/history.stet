@@ -8,8 +8,8 @@ import ./yard { Yard }
 // The fewest records from one checkpoint to the next.
 pub type Interval = Int where it >= 1
 
-// The yard as it stood after the first `position` records.
-pub data Checkpoint { position: Size, yard: Yard }
+// The yard as it stood after the first `position` records. A snapshot shares it with its ledger.
+pub data Checkpoint { position: Size, yard: Frozen<Yard> }
 
 pub type History {
   pub readonly records: List<Record> = [],
@@ -67,14 +67,14 @@ pub fn History.push(edit self, record: Record, cargo: Ore) {
   // intervals.
   if @since_checkpoint().size + 1 - @interval == @interval {
     position = @last_checkpoint_position() + @interval
-    @checkpoints.push(Checkpoint { position, yard: @restore_yard(position) })
+    @checkpoints.push(Checkpoint { position, yard: Frozen.of(@restore_yard(position)) })
   }
 
   @records.push(record)
   @cargoes.push(cargo)
 }
 
-pub fn History.save_checkpoint(edit self, take yard: Yard) {
+pub fn History.save_checkpoint(edit self, take yard: Frozen<Yard>) {
   require @is_checkpoint_due()
   proved require yard.is_after(@records)
   claim @records == old @records and @cargoes == old @cargoes
@@ -133,7 +133,7 @@ fn History.restore_yard(self, position: Size) -> Yard {
   require @last_checkpoint_position() <= position <= @records.size
   claim result.is_after(@records[..position])
 
-  var yard = @checkpoints.last()?.yard else Yard()
+  var yard = @checkpoints.last()?.yard.value else Yard()
   for at in @last_checkpoint_position()..position {
     yard.apply(@records[at].movement, @cargoes[at])
   }

@@ -15,7 +15,7 @@ test "piles are restored alike wherever the last checkpoint is" {
     cargo = yard.cargo(record.movement)
     yard.apply(record.movement, cargo)
     history.push(record, cargo)
-    if saves and history.is_checkpoint_due() { history.save_checkpoint(yard) }
+    if saves and history.is_checkpoint_due() { history.save_checkpoint(Frozen.of(yard)) }
   }
 
   expect history.since_checkpoint().size == 4 - checkpoint_after

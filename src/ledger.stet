@@ -62,7 +62,7 @@ fn Ledger.append(edit self, record: Record) {
   cargo = @yard.cargo(record.movement)
   @yard.apply(record.movement, cargo)
   @history.push(record, cargo)
-  if @history.is_checkpoint_due() { @history.save_checkpoint(@yard) }
+  if @history.is_checkpoint_due() { @history.save_checkpoint(Frozen.of(@yard)) }
 }
 
 // Two ledgers that have the same records show the same figures, however the records arrived and

@@ -113,7 +113,7 @@ pub fn insert_late(edit history: History, edit yard: Yard, late: [Record]) -> Re
       next_old += 1
       if tail.checkpoints.last()?.position == start + next_old {
         var checkpoint = tail.checkpoints.pop() else never
-        replayer.correct(edit checkpoint.yard)
+        checkpoint.yard.edit_value(saved => replayer.correct(edit saved))
         history.save_checkpoint(checkpoint.yard)
       }
     }
