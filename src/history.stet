@@ -63,15 +63,17 @@ pub fn History.push(edit self, record: Record, cargo: Ore) {
   claim @records == old @records + [record]
   claim @cargoes == old @cargoes + [cargo]
 
-  // Late records can stretch the gap after a checkpoint, so it's halved as it reaches two
-  // intervals.
-  if @since_checkpoint().size + 1 - @interval == @interval {
-    position = @last_checkpoint_position() + @interval
-    @checkpoints.push(Checkpoint { position, yard: Frozen.of(@restore_yard(position)) })
-  }
-
+  if @since_checkpoint().size + 1 - @interval == @interval { @halve_last_gap() }
   @records.push(record)
   @cargoes.push(cargo)
+}
+
+// Late records can stretch the gap after a checkpoint. This keeps it from reaching two intervals.
+fn History.halve_last_gap(edit self) {
+  require @is_checkpoint_due()
+
+  position = @last_checkpoint_position() + @interval
+  @checkpoints.push(Checkpoint { position, yard: Frozen.of(@restore_yard(position)) })
 }
 
 pub fn History.save_checkpoint(edit self, take yard: Frozen<Yard>) {
