@@ -8,7 +8,13 @@
   phosphate has a grade of 30%.
 - **Can the stations' clocks be trusted?** Here they are. Records go by the time of weighing, then by
   station, then by ticket number. So a removal can be short if another station weighed the load that
-  it needed in the same second.
+  it needed in the same second, even after the removal's station has seen that load, and it stays
+  short. The order of the `stations` line decides. The alternative is to break a tie by what each
+  station had seen, and then the final figures would depend on the network.
+- **What survives a crash?** Here it's the journal and a snapshot, which is renewed when the ledger has
+  grown by a quarter. So a restart reads the whole snapshot and replays up to a fifth of a long history,
+  whatever `--checkpoint-every` is. The alternative is that every checkpoint is on disk, so that a
+  restart costs about as much as a late record.
 
 ## Rules that must always hold
 1. No kilogram of rock or of phosphate is made or lost. What leaves one pile reaches the next pile or
@@ -40,8 +46,11 @@
   when it reaches twice that.
 - A node polls one peer a minute, or once in twice `--delay` if that's longer. It ignores a record that
   has overtaken an earlier ticket from the same station, and fetches both by polling.
-- A message counts as lost if the network drops it, or either end is disconnected. One that reaches a
-  crashed node is ignored, and isn't counted as lost. `--loss` stops at 99, so that every run can end.
+- While all the stations that are in touch have the same records, the simulation skips their polls, and
+  doesn't count those as sent.
+- A message counts as lost if the network drops it, or either end is disconnected when it's sent or
+  when it's due. One that reaches a crashed node is ignored, and isn't counted as lost. `--loss` stops
+  at 99, so that every run can end.
 - A scenario's steps may be in any order, and those with the same time happen as listed. A step that
   changes nothing, such as crashing a node that's down, is passed over.
 - A transfer from a pile to itself is refused. Hours count on past 24, up to 2^32 - 1.
