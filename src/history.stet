@@ -1,5 +1,4 @@
 // Records in order, with the ore that each one carried and checkpoints of the yard along the way.
-import cost
 import ./full_replay { carried, contents, exact }
 import ./ore { Ore, no_ore }
 import ./records { Pile, Record, is_in_order }
@@ -117,12 +116,12 @@ pub fn History.is_checkpoint_due(self) -> Bool { @since_checkpoint().size >= @in
 pub fn History.restore_pile(self, pile: Pile) -> Ore {
   claim exact(result) == contents(@records, pile)
 
-  // The work doesn't grow with the history.
-  claim cost.steps() <= 2 * @interval
-
   var held = @checkpoints.last()?.yard.contents(pile) else no_ore
   for at in @last_checkpoint_position()..@records.size {
     invariant exact(held) == contents(@records[..at], pile)
+
+    // The result doesn't need this. It stops an edit from replaying the pile from further back.
+    invariant @records.size - at < 2 * @interval
 
     held = @records[at].movement.applied_to(pile, held, @cargoes[at])
   }
