@@ -16,7 +16,7 @@ pub spec fn kilograms(amount: Amount, substance: Substance) -> Int {
 pub spec fn gain(movement: Movement, cargo: Int) -> Int {
   match movement {
     :load(_, _) => cargo
-    :transfer(_, _, _) => 0
+    :transfer(_, _, _) | :void => 0
     :ship(_, _) => -cargo
   }
 }
@@ -25,6 +25,7 @@ pub spec fn stays_within(movement: Movement, pile_count: Int) -> Bool {
   match movement {
     :load(pile, _) | :ship(pile, _) => pile < pile_count
     :transfer(from, to, _) => from < pile_count and to < pile_count
+    :void => true
   }
 }
 

@@ -22,6 +22,7 @@ pub spec fn direction(movement: Movement, pile: Int) -> Int {
     :load(to, _) => if to == pile { 1 } else { 0 }
     :transfer(from, to, _) => (if to == pile { 1 } else { 0 }) - (if from == pile { 1 } else { 0 })
     :ship(from, _) => if from == pile { -1 } else { 0 }
+    :void => 0
   }
 }
 
@@ -41,6 +42,7 @@ pub spec fn carried(earlier: [Record], movement: Movement) -> Amount {
   match movement {
     :load(_, ore) => exact(ore)
     :transfer(from, _, wanted) | :ship(from, wanted) => share(contents(earlier, from), wanted)
+    :void => nothing()
   }
 }
 

@@ -6,7 +6,7 @@ import ./records { Movement, Pile, Record, Stamp }
 import ./scenario { Mine, Step }
 
 // Each of these has its time as its ticket number.
-fn record_at(time: Size, movement: Movement) -> Record {
+pub fn record_at(time: Size, movement: Movement) -> Record {
   Record { stamp: Stamp { time, station: 0, ticket: time }, movement }
 }
 

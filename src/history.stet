@@ -1,7 +1,7 @@
 // Records in order, with the ore that each one carried and checkpoints of the yard along the way.
 import ./full_replay { carried, contents, exact }
 import ./ore { Ore, no_ore }
-import ./records { Pile, Record, is_in_order }
+import ./records { Figures, Pile, Record, Stamp, is_in_order }
 import ./yard { Yard }
 
 // The fewest records from one checkpoint to the next.
@@ -46,12 +46,14 @@ spec fn position_before(checkpoints: [Checkpoint], index: Int) -> Int {
 }
 
 pub spec fn History.precedes(self, next: Record) -> Bool {
-  every record in @records { record.stamp <= next.stamp }
+  every record in @records { record.stamp < next.stamp }
 }
 
-// Whether the history has this record, and says that it carried this ore.
-pub spec fn History.shows(self, record: Record, cargo: Ore) -> Bool {
-  any at in 0..@records.size { @records[at] == record and @cargoes[at] == cargo }
+// Whether the history has this ticket, with these figures.
+pub spec fn History.shows(self, stamp: Stamp, figures: Figures) -> Bool {
+  any at in 0..@records.size {
+    @records[at].stamp == stamp and @records[at].movement.figures(@cargoes[at]) == figures
+  }
 }
 
 pub fn History.new(interval: Interval) -> History { History { interval } }
@@ -153,13 +155,13 @@ pub proof fn records_go_by_time(history: History, earlier: Size, later: Size) {
 }
 
 // A removal is flagged just when it's larger than what the records before it left in its pile, and
-// is short by the difference. A load is never flagged.
+// is short by the difference. A load or a void ticket is never flagged.
 pub proof fn flags_are_up_to_date(history: History, at: Size) {
   require at < history.records.size
 
   spec movement = history.records[at].movement
   spec lacking = match movement {
-    :load(_, _) => 0
+    :load(_, _) | :void => 0
     :transfer(from, _, wanted) | :ship(from, wanted) =>
       wanted - contents(history.records[..at], from).rock
   }

@@ -1,7 +1,7 @@
 // One node's figures for every pile and movement, worked out from the records that it has.
 import ./history { History, Interval }
 import ./ore { Ore }
-import ./records { Pile, Record }
+import ./records { Pile, Record, is_merged }
 import ./replay { Replay, reports_changes }
 import ./yard { Yard }
 
@@ -15,23 +15,35 @@ pub fn Ledger.new(interval: Interval) -> Ledger {
 
 pub fn Ledger.size(self) -> Size { @history.records.size }
 
-// Adds records that the ledger doesn't have yet, in any order. Returns what had to be replayed, or
-// none if they all come after the records that it had.
-pub fn Ledger.merge(edit self, arrivals: [Record]) -> Replay? {
-  // No record is lost, changed or entered twice.
-  claim is_permutation(@history.records, old @history.records + arrivals)
+// Whether no two of these records are different readings of one ticket.
+pub spec fn are_consistent(records: [Record]) -> Bool {
+  every one in records {
+    every other in records { one.stamp != other.stamp or one == other }
+  }
+}
 
-  // Every cargo that changes is reported, with what it was and what it is now.
+// Takes in records, in any order. One with the stamp of a known record replaces it, and repeats are
+// passed over. Returns what had to be replayed, or none if all that's new comes after what's known.
+pub fn Ledger.merge(edit self, arrivals: [Record]) -> Replay? {
+  // No record is lost, or changed unless an arrival replaces it. A history has none twice.
+  claim if are_consistent(arrivals) { is_merged(@history.records, old @history.records, arrivals) }
+
+  // Every figure that changes is reported, with what it was and what it is now.
   claim reports_changes(result?.revisions else [], old @history, @history)
 
-  // A pile is only rewound if a late record reaches it, directly or through a changed cargo.
+  // A pile is only rewound if a late record reaches it, directly or through a changed cargo. A
+  // record that reads as it did isn't late.
   claim if result is some(done) {
+    known = old @history.records
     done.rewound_only_for(
-      arrivals.filter(arrival => (old @history.records).any(known => arrival.stamp < known.stamp))
+      arrivals.filter(
+        arrival => not known.has(arrival) and known.any(other => arrival.stamp <= other.stamp)
+      ),
+      known,
     )
   }
 
-  in_order = arrivals.sorted_by(record => record.stamp)
+  in_order = @news_in(arrivals)
   late_count = in_order.partition_point(record => @is_late(record))
   var outcome: Replay? = none
   if late_count > 0 {
@@ -39,7 +51,7 @@ pub fn Ledger.merge(edit self, arrivals: [Record]) -> Replay? {
   }
 
   for at in late_count..in_order.size {
-    invariant is_permutation(@history.records, old @history.records + in_order[..at])
+    invariant is_merged(@history.records, old @history.records, in_order[..at])
     invariant at == in_order.size or @history.precedes(in_order[at])
     invariant reports_changes(outcome?.revisions else [], old @history, @history)
 
@@ -49,8 +61,17 @@ pub fn Ledger.merge(edit self, arrivals: [Record]) -> Replay? {
   outcome
 }
 
+// Returns the arrivals that the ledger doesn't have as they read, in order and once for each
+// ticket.
+fn Ledger.news_in(self, arrivals: [Record]) -> List<Record> {
+  var news = arrivals.filter(record => not @is_late(record) or @history.cargo_of(record) is none)
+  news.sort_by(record => record.stamp)
+  news.dedup_by(record => record.stamp)
+  news
+}
+
 fn Ledger.is_late(self, record: Record) -> Bool {
-  @history.records.last() is some(newest) and record.stamp < newest.stamp
+  @history.records.last() is some(newest) and record.stamp <= newest.stamp
 }
 
 // Adds a record that comes after all of the others, which needs no replay.
@@ -69,10 +90,6 @@ fn Ledger.append(edit self, record: Record) {
 // wherever the checkpoints fell.
 pub proof fn same_records_give_same_figures(a: Ledger, b: Ledger) {
   require is_permutation(a.history.records, b.history.records)
-  require every one in b.history.records {
-    every other in b.history.records { one.stamp != other.stamp or one == other }
-  }
-
   claim a.history.records == b.history.records
   claim a.history.cargoes == b.history.cargoes
   claim every pile: Pile { a.yard.contents(pile) == b.yard.contents(pile) }

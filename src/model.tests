@@ -32,6 +32,7 @@ pub fn replay_everything(unsorted: [Record], pile_count: Size) -> Model {
     (cargo, shortfall) = match record.movement {
       :load(_, ore) => (ore, 0)
       :transfer(from, _, wanted) | :ship(from, wanted) => remove(edit piles[from], wanted)
+      :void => (Ore { rock: 0, phosphate: 0 }, 0)
     }
 
     if record.movement is :load(to, _) | :transfer(_, to, _) {

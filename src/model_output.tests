@@ -71,6 +71,7 @@ fn words(mine: Mine, record: Record) -> Text {
     :load(to, _) => "load onto {mine.piles[to]}"
     :transfer(from, to, _) => "transfer from {mine.piles[from]} to {mine.piles[to]}"
     :ship(from, _) => "shipment from {mine.piles[from]}"
+    :void => "void"
   }
 }
 

@@ -257,8 +257,8 @@ pub fn a_crash_changes_no_figure(node: Node) -> ProofOnly<Bool> {
   )
 }
 
-// No figure changes in silence. Wherever a record has moved to in the history, if it now carries
-// something else, the reaction has a revision from the old figure to the new one.
+// No figure changes in silence. Wherever a ticket has moved to in the history, and however it now
+// reads, if its figures differ, the reaction has a revision from the old ones to the new ones.
 pub proof fn no_change_is_silent(
   before: Node,
   reaction: Reaction,
@@ -271,11 +271,15 @@ pub proof fn no_change_is_silent(
 
   require reaction.reports(before, after)
   require from < was.records.size, to < now.records.size
-  require was.records[from] == now.records[to], was.cargoes[from] != now.cargoes[to]
+  require was.records[from].stamp == now.records[to].stamp
 
-  claim reaction.replay is some(replay) and any revision in replay.revisions {
-    revision.record == now.records[to]
-      and revision.was == was.cargoes[from]
-      and revision.now == now.cargoes[to]
-  }
+  spec old_figures = was.records[from].movement.figures(was.cargoes[from])
+  spec new_figures = now.records[to].movement.figures(now.cargoes[to])
+
+  claim old_figures == new_figures
+    or (reaction.replay is some(replay) and any revision in replay.revisions {
+      revision.record.stamp == now.records[to].stamp
+        and revision.was == old_figures
+        and revision.now == new_figures
+    })
 }

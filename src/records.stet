@@ -18,18 +18,36 @@ pub type Movement =
   | load(to: Pile, ore: Ore)
   | transfer(from: Pile, to: Pile, rock: Kilograms)
   | ship(from: Pile, rock: Kilograms)
+  | void  // What a ticket reads once it's voided. It names no pile and moves nothing.
 
 pub data Record { stamp: Stamp, movement: Movement }
 
+// All that a station reports of what a ticket moved. A change in any of it is a revision.
+pub data Figures { cargo: Ore, shortfall: Kilograms?, is_void: Bool }
+
+// Whether the stamps rise, which also means that no ticket is there twice.
 pub spec fn is_in_order(records: [Record]) -> Bool {
   every j in 0..records.size {
-    every i in 0..j { records[i].stamp <= records[j].stamp }
+    every i in 0..j { records[i].stamp < records[j].stamp }
+  }
+}
+
+// Whether one of the records is this ticket, however it reads.
+pub spec fn has_stamp(records: [Record], stamp: Stamp) -> Bool {
+  any record in records { record.stamp == stamp }
+}
+
+// Whether `after` has just the arrivals, and the records of `before` that no arrival replaces.
+pub spec fn is_merged(after: [Record], before: [Record], arrivals: [Record]) -> Bool {
+  every record: Record {
+    after.has(record)
+      == (arrivals.has(record) or (before.has(record) and not has_stamp(arrivals, record.stamp)))
   }
 }
 
 pub fn Movement.source(self) -> Pile? {
   match self {
-    :load(_, _) => none
+    :load(_, _) | :void => none
     :transfer(from, _, _) | :ship(from, _) => from
   }
 }
@@ -37,7 +55,7 @@ pub fn Movement.source(self) -> Pile? {
 pub fn Movement.target(self) -> Pile? {
   match self {
     :load(to, _) | :transfer(_, to, _) => to
-    :ship(_, _) => none
+    :ship(_, _) | :void => none
   }
 }
 
@@ -50,12 +68,20 @@ pub fn Movement.weight(self) -> Kilograms {
   match self {
     :load(_, ore) => ore.rock
     :transfer(_, _, rock) | :ship(_, rock) => rock
+    :void => 0
   }
 }
 
 // Returns how much rock the pile lacked, if this is a removal that has to be flagged.
 pub fn Movement.shortfall(self, cargo: Ore) -> Kilograms? {
   if cargo.rock < @weight() { @weight() - cargo.rock } else { none }
+}
+
+pub fn Movement.figures(self, cargo: Ore) -> Figures {
+  claim result.cargo == cargo and result.shortfall == @shortfall(cargo)
+  claim result.is_void == (self == :void)
+
+  Figures { cargo, shortfall: @shortfall(cargo), is_void: self is :void }
 }
 
 // Returns what one pile holds after this movement, given what it held before.

@@ -1,13 +1,15 @@
 // Partial replay. History is rewound to the first late record and then put back in order. Only the
 // piles that a change has reached are recomputed, and every other record keeps the cargo it had.
+// A ticket that has come to read differently is a late record too, and takes its old reading's
+// place.
 import ./full_replay { carried, changed, contents, exact }
 import ./history { History }
-import ./ore { Ore }
-import ./records { Movement, Pile, Record, is_in_order }
+import ./ore { Ore, no_ore }
+import ./records { Figures, Movement, Pile, Record, has_stamp, is_in_order, is_merged }
 import ./yard { Yard }
 
-// A transfer or a shipment whose cargo was changed by a late record.
-pub data Revision { record: Record, was: Ore, now: Ore }
+// A ticket whose figures were changed by a late record. `record` is how it reads now.
+pub data Revision { record: Record, was: Figures, now: Figures }
 
 // What it took to fit in some late records.
 pub data Replay {
@@ -18,7 +20,7 @@ pub data Replay {
   revisions: List<Revision> = [],  // These are in the order of their records.
 }
 
-// Whether each revision is a real change, and each record either carries what it did or has one.
+// Whether each revision is a real change, and each record either keeps its figures or has one.
 pub spec fn reports_changes(revisions: [Revision], before: History, after: History) -> Bool {
   reports_changes_up_to(before.records.size, revisions, before, after)
 }
@@ -32,12 +34,13 @@ spec fn reports_changes_up_to(
 ) -> Bool {
   (every revision in revisions {
     revision.was != revision.now
-      and before.shows(revision.record, revision.was)
-      and after.shows(revision.record, revision.now)
+      and before.shows(revision.record.stamp, revision.was)
+      and after.shows(revision.record.stamp, revision.now)
   })
     and every at, record in before.records {
-      at >= count or after.shows(record, before.cargoes[at]) or any revision in revisions {
-        revision.record == record and revision.was == before.cargoes[at]
+      was = record.movement.figures(before.cargoes[at])
+      at >= count or after.shows(record.stamp, was) or any revision in revisions {
+        revision.record.stamp == record.stamp and revision.was == was
       }
     }
 }
@@ -46,13 +49,16 @@ pub spec fn involves(record: Record, pile: Pile) -> Bool {
   match record.movement {
     :load(only, _) | :ship(only, _) => only == pile
     :transfer(from, to, _) => from == pile or to == pile
+    :void => false
   }
 }
 
-// Whether each pile that was rewound is named by a late record, or by one whose cargo changed.
-pub spec fn Replay.rewound_only_for(self, late: [Record]) -> Bool {
+// Whether each pile that was rewound is named by a late record, by a known one that it replaces,
+// or by one whose figures changed.
+pub spec fn Replay.rewound_only_for(self, late: [Record], known: [Record]) -> Bool {
   every pile in @piles {
     late.any(record => involves(record, pile))
+      or known.any(record => has_stamp(late, record.stamp) and involves(record, pile))
       or @revisions.any(revision => involves(revision.record, pile))
   }
 }
@@ -79,17 +85,17 @@ pub fn insert_late(edit history: History, edit yard: Yard, late: [Record]) -> Re
   proved require is_in_order(late)
   proved require yard.is_after(history.records)
   claim yard.is_after(history.records)
-  claim is_permutation(history.records, old history.records + late)
+  claim is_merged(history.records, old history.records, late)
   claim reports_changes(result.revisions, old history, history)
-  claim result.rewound_only_for(late)
+  claim result.rewound_only_for(late, old history.records)
 
   spec before = history.records
   var replayer = Replayer { outcome: Replay { late: late.size, known: history.records.size } }
-  start = history.records.partition_point(record => record.stamp <= late[0].stamp)
+  start = history.records.partition_point(record => record.stamp < late[0].stamp)
   var tail = history.rewind(start), next_late: Size = 0, next_old: Size = 0
   while next_late < late.size or next_old < tail.records.size {
     invariant replayer.accounts_for(history.records, before[..start + next_old])
-    invariant is_permutation(history.records, before[..start + next_old] + late[..next_late])
+    invariant is_merged(history.records, before[..start + next_old], late[..next_late])
     invariant next_late == late.size or history.precedes(late[next_late])
     invariant next_old == tail.records.size or history.precedes(tail.records[next_old])
     invariant every checkpoint in tail.checkpoints { checkpoint.is_true_of(before) }
@@ -104,12 +110,15 @@ pub fn insert_late(edit history: History, edit yard: Yard, late: [Record]) -> Re
       replayer.add_late(edit history, late[next_late], proof_only(before[..start + next_old]))
       next_late += 1
     } else {
-      replayer.put_back(
-        edit history,
-        tail.records[next_old],
-        tail.cargoes[next_old],
-        proof_only(before[..start + next_old]),
-      )
+      (record, was) = (tail.records[next_old], tail.cargoes[next_old])
+      spec earlier = before[..start + next_old]
+      if next_late < late.size and late[next_late].stamp == record.stamp {
+        replayer.replace(edit history, record, was, late[next_late], proof_only(earlier))
+        next_late += 1
+      } else {
+        replayer.put_back(edit history, record, was, proof_only(earlier))
+      }
+
       next_old += 1
       if tail.checkpoints.last()?.position == start + next_old {
         var checkpoint = tail.checkpoints.pop() else never
@@ -143,15 +152,60 @@ fn Replayer.add_late(
   claim every pile in @outcome.piles { (old @outcome.piles).has(pile) or involves(record, pile) }
 
   movement = record.movement
-  if movement.source() is some(from) { @rewind_pile(history, from) }
-  if movement.target() is some(to) { @rewind_pile(history, to) }
+  @rewind_piles(history, movement)
   cargo = match movement {
     :load(_, ore) => ore
     :transfer(from, _, wanted) | :ship(from, wanted) => @affected[from].scoop(wanted)
+    :void => no_ore
   }
 
   @apply(movement, cargo)
   history.push(record, cargo)
+}
+
+// Puts `amended` in the place of a record that used to carry `was`.
+fn Replayer.replace(
+  edit self,
+  edit history: History,
+  record: Record,
+  was: Ore,
+  amended: Record,
+  before: ProofOnly<List<Record>>,
+) {
+  proved require history.precedes(amended)
+  proved require @accounts_for(history.records, before)
+  claim @accounts_for(history.records, before + [record])
+  claim history.records == old history.records + [amended]
+  claim (old history.cargoes).is_prefix_of(history.cargoes)
+  claim history.cargoes.last() is some(now)
+    and is_noted(@outcome.revisions, old @outcome.revisions, revision_of(record, was, amended, now))
+  claim every pile in @outcome.piles {
+    (old @outcome.piles).has(pile) or involves(record, pile) or involves(amended, pile)
+  }
+
+  // Once the old reading's piles are being recomputed, leaving it out is all that it takes to undo
+  // it.
+  @rewind_piles(history, record.movement)
+  @add_late(edit history, amended, proof_only(before + [record]))
+  revision = revision_of(record, was, amended, history.cargoes.last() else never)
+  if revision.was != revision.now { @outcome.revisions.push(revision) }
+}
+
+fn revision_of(record: Record, was: Ore, amended: Record, now: Ore) -> Revision {
+  Revision {
+    record: amended,
+    was: record.movement.figures(was),
+    now: amended.movement.figures(now),
+  }
+}
+
+// Whether `revisions` adds this one to `earlier` if it's a real change, and otherwise adds nothing.
+spec fn is_noted(revisions: [Revision], earlier: [Revision], revision: Revision) -> Bool {
+  if revision.was != revision.now {
+    revisions == earlier + [revision]
+  } else {
+    revisions == earlier
+  }
 }
 
 // Puts back a record that used to carry `was`. A transfer only spreads the change to its target if
@@ -170,7 +224,7 @@ fn Replayer.put_back(
   claim history.records == old history.records + [record]
   claim (old history.cargoes).is_prefix_of(history.cargoes)
   claim if history.cargoes.last() is some(now) and now != was {
-    @outcome.revisions == old @outcome.revisions + [Revision { record, was, now }]
+    @outcome.revisions == old @outcome.revisions + [revision_of(record, was, record, now)]
   } else {
     @outcome.revisions == old @outcome.revisions
   }
@@ -186,7 +240,7 @@ fn Replayer.put_back(
   }
 
   if now != was {
-    @outcome.revisions.push(Revision { record, was, now })
+    @outcome.revisions.push(revision_of(record, was, record, now))
     if movement.target() is some(to) { @rewind_pile(history, to) }
   }
 
@@ -196,6 +250,11 @@ fn Replayer.put_back(
   }
 
   history.push(record, now)
+}
+
+fn Replayer.rewind_piles(edit self, history: History, movement: Movement) {
+  if movement.source() is some(from) { @rewind_pile(history, from) }
+  if movement.target() is some(to) { @rewind_pile(history, to) }
 }
 
 // Starts to follow a pile, from the last checkpoint.

@@ -42,5 +42,6 @@ fn movement_words(mine: Mine, movement: Movement) -> Text {
     :load(to, ore) => "load {mine.piles[to]} {ore.rock} {ore.phosphate}"
     :transfer(from, to, rock) => "transfer {mine.piles[from]} {mine.piles[to]} {rock}"
     :ship(from, rock) => "ship {mine.piles[from]} {rock}"
+    :void => "void"
   }
 }

@@ -119,7 +119,7 @@ fn balance(mine: Mine, ledger: Ledger) -> Text {
     match record.movement {
       :load(_, ore) => loaded = loaded.plus(ore)
       :ship(_, _) => shipped = shipped.plus(ledger.history.cargoes[at])
-      :transfer(_, _, _) => {}
+      :transfer(_, _, _) | :void => {}
     }
   }
 

@@ -1,7 +1,7 @@
 // Words the events of a simulation as they happen.
 import ./node { Recovery }
 import ./ore { Ore }
-import ./records { Movement, Stamp, Station }
+import ./records { Figures, Movement, Stamp, Station }
 import ./replay { Replay, Revision }
 import ./scenario { Mine, time_text }
 import ./simulation { Event }
@@ -10,7 +10,7 @@ import ./yard { Yard }
 pub fn lines(mine: Mine, event: Event) -> List<Text> {
   sentences: List<Text> = match event.happening {
     :weighed(record, cargo) => [
-      "{ticket_name(mine, record.stamp)} {movement_text(mine, record.movement)}: {cargo_text(record.movement, cargo)}",
+      "{ticket_name(mine, record.stamp)} {movement_text(mine, record.movement)}: {figures_text(record.movement.figures(cargo))}",
     ]
     :put_on_paper(movement) => ["is down, so a {movement_text(mine, movement)} waits on paper"]
     :replayed(replay) => replay_sentences(mine, event.station, replay)
@@ -34,6 +34,7 @@ pub fn movement_text(mine: Mine, movement: Movement) -> Text {
     :load(to, _) => "load onto {mine.piles[to]}"
     :transfer(from, to, _) => "transfer from {mine.piles[from]} to {mine.piles[to]}"
     :ship(from, _) => "shipment from {mine.piles[from]}"
+    :void => "void"
   }
 }
 
@@ -41,16 +42,18 @@ fn ore_text(ore: Ore) -> Text {
   if ore.rock == 0 { "nothing" } else { "{ore.rock.with_commas()} kg at {ore.grade()}" }
 }
 
-fn cargo_text(movement: Movement, cargo: Ore) -> Text {
-  shortfall = movement.shortfall(cargo) else return ore_text(cargo)
-  "{ore_text(cargo)} (SHORT by {shortfall.with_commas()} kg)"
+fn figures_text(figures: Figures) -> Text {
+  if figures.is_void { return "void" }
+  shortfall = figures.shortfall else return ore_text(figures.cargo)
+  "{ore_text(figures.cargo)} (SHORT by {shortfall.with_commas()} kg)"
 }
 
 // Every station makes the same revisions in the end, so each announces only those of its own
 // tickets.
 fn replay_sentences(mine: Mine, station: Station, replay: Replay) -> List<Text> {
   late = replay.late.with_noun("late record")
-  piles = replay.piles.keys().map(pile => mine.piles[pile]).join(", ")
+  names = replay.piles.keys().map(pile => mine.piles[pile])
+  piles: Text = if names.is_empty() { "nothing" } else { names.join(", ") }
   replayed = "{replay.replayed.with_commas()} of {replay.known.with_noun("record")}"
   var sentences: List<Text> = ["gets {late}, rewinds {piles} and replays {replayed}"]
   for revision in replay.revisions {
@@ -63,9 +66,9 @@ fn replay_sentences(mine: Mine, station: Station, replay: Replay) -> List<Text> 
 // A change of a few kilograms doesn't show in the grade, so this gives the phosphate's change too.
 fn revision_text(mine: Mine, revision: Revision) -> Text {
   Revision { record, was, now } = revision
-  change = now.phosphate - was.phosphate
+  change = now.cargo.phosphate - was.cargo.phosphate
   sign = if change < 0 { "" } else { "+" }
-  cargoes = "from {cargo_text(record.movement, was)} to {cargo_text(record.movement, now)}"
+  cargoes = "from {figures_text(was)} to {figures_text(now)}"
   "revises {ticket_name(mine, record.stamp)} {cargoes}, {sign}{change.with_commas()} kg phosphate"
 }
 

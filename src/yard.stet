@@ -24,11 +24,13 @@ pub fn Yard.cargo(self, movement: Movement) -> Ore {
   claim exact(result) == match movement {
     :load(_, ore) => exact(ore)
     :transfer(from, _, wanted) | :ship(from, wanted) => share(exact(@contents(from)), wanted)
+    :void => exact(no_ore)
   }
 
   match movement {
     :load(_, ore) => ore
     :transfer(from, _, wanted) | :ship(from, wanted) => @contents(from).scoop(wanted)
+    :void => no_ore
   }
 }
 
