@@ -1,167 +1,210 @@
-// Every record that a node has accepted. It holds each station's tickets from 1 up with no gaps, so
-// one count for each station says exactly what it has.
-import ./records { Record }
+// Every weighing and amendment that a node has accepted. It holds each series of entries from 1 up
+// with no gaps, so one count for each series says exactly what it has.
+import ./entries { Amendment, Entry, series_per_station, ticket_series }
+import ./records { Record, TicketName }
 
-// How many tickets a journal has from each station.
+// How many entries a journal has from each series.
 pub type Counts = List<Size>
 
-pub type Journal { by_station: List<List<Record>> }
-  claim every station, tickets in @by_station {
-    every at, record in tickets {
-      record.stamp.station == station and record.stamp.ticket == at + 1
+pub type Journal { by_series: List<List<Entry>>, standing: Map<TicketName, Amendment> = Map() }
+  claim every series, held in @by_series {
+    every at, entry in held { entry.series() == series and entry.number() == at + 1 }
+  }
+  // `standing` has the highest of each ticket's amendments, even if the ticket hasn't arrived.
+  claim every ticket, amendment in @standing {
+    amendment.ticket == ticket and holds(@by_series, :amendment(amendment))
+  }
+  claim every amendment: Amendment {
+    if holds(@by_series, :amendment(amendment)) {
+      @standing.get(amendment.ticket) is some(highest) and amendment.rank <= highest.rank
     }
   }
 
-pub spec fn Journal.has(self, record: Record) -> Bool {
-  @by_station.get(record.stamp.station) is some(tickets)
-    and tickets.get(record.stamp.ticket - 1) == record
+spec fn holds(by_series: [List<Entry>], entry: Entry) -> Bool {
+  by_series.get(entry.series()) is some(held) and held.get(entry.number() - 1) == entry
 }
 
-pub spec fn Journal.count_from(self, station: Int) -> Int { @by_station.get(station)?.size else 0 }
+pub spec fn Journal.has(self, entry: Entry) -> Bool { holds(@by_series, entry) }
 
-// Whether the journal has this record's ticket number from its station.
-pub spec fn Journal.has_ticket(self, record: Record) -> Bool {
-  record.stamp.ticket <= @count_from(record.stamp.station)
-}
+// Whether the journal has this ticket, and it now reads like this.
+pub spec fn Journal.reads(self, record: Record) -> Bool { @reading(record.stamp.name()) == record }
 
-// Whether this is the first ticket that the journal lacks from its station.
-pub spec fn Journal.awaits(self, record: Record) -> Bool {
-  record.stamp.ticket == @count_from(record.stamp.station) + 1
-}
-
-// Whether none of these records has overtaken a ticket that the journal lacks.
-pub spec fn Journal.is_ready_for(self, records: [Record]) -> Bool {
-  every at, record in records {
-    @has_ticket(record) or @awaits(record) or follows_on(records, at)
+// Whether the journal has an entry beyond these counts that issues or amends this ticket.
+pub spec fn Journal.has_news_of(self, ticket: TicketName, counts: [Size]) -> Bool {
+  any entry: Entry {
+    @has(entry) and entry.ticket() == ticket and not covers(counts, entry)
   }
 }
 
-// Whether each station's tickets run on from its count, with no gap.
-pub spec fn resumes_from(records: [Record], counts: [Size]) -> Bool {
-  every at, record in records {
-    follows_on(records, at)
-      or (counts.get(record.stamp.station) is some(count) and record.stamp.ticket == count + 1)
+// Whether `records` has only the journal's tickets, and has each as it now reads, unless there's
+// news of it beyond these counts.
+pub spec fn Journal.agrees_up_to(self, counts: [Size], records: [Record]) -> Bool {
+  (every record in records { @reading(record.stamp.name())?.stamp == record.stamp })
+    and every record: Record {
+      if @reads(record) {
+        records.has(record) or @has_news_of(record.stamp.name(), counts)
+      }
+    }
+}
+
+pub spec fn Journal.count_from(self, series: Int) -> Int { @by_series.get(series)?.size else 0 }
+
+// Whether the journal has this entry's number from its series.
+pub spec fn Journal.has_number(self, entry: Entry) -> Bool {
+  entry.number() <= @count_from(entry.series())
+}
+
+// Whether this is the first entry that the journal lacks from its series.
+pub spec fn Journal.awaits(self, entry: Entry) -> Bool {
+  entry.number() == @count_from(entry.series()) + 1
+}
+
+// Whether none of these entries has overtaken one that the journal lacks.
+pub spec fn Journal.is_ready_for(self, entries: [Entry]) -> Bool {
+  every at, entry in entries {
+    @has_number(entry) or @awaits(entry) or follows_on(entries, at)
   }
 }
 
-// Whether the record at this position comes straight after its station's previous ticket.
-spec fn follows_on(records: [Record], at: Int) -> Bool {
-  0 < at < records.size
-    and records[at].stamp.station == records[at - 1].stamp.station
-    and records[at].stamp.ticket == records[at - 1].stamp.ticket + 1
+// Whether each series runs on from its count, with no gap.
+pub spec fn resumes_from(entries: [Entry], counts: [Size]) -> Bool {
+  every at, entry in entries {
+    follows_on(entries, at)
+      or (counts.get(entry.series()) is some(count) and entry.number() == count + 1)
+  }
 }
 
-// Whether a journal with these counts has this record's ticket.
-pub spec fn covers(counts: [Size], record: Record) -> Bool {
-  counts.get(record.stamp.station) is some(count) and record.stamp.ticket <= count
+// Whether the entry at this position comes straight after the previous one of its series.
+spec fn follows_on(entries: [Entry], at: Int) -> Bool {
+  0 < at < entries.size
+    and entries[at].series() == entries[at - 1].series()
+    and entries[at].number() == entries[at - 1].number() + 1
 }
 
-// Whether the journal has at least this many tickets from each station.
+// Whether a journal with these counts has this entry's number.
+pub spec fn covers(counts: [Size], entry: Entry) -> Bool {
+  counts.get(entry.series()) is some(count) and entry.number() <= count
+}
+
+// Whether the journal has at least this many entries from each series.
 pub spec fn Journal.has_reached(self, counts: [Size]) -> Bool {
-  counts.size == @by_station.size
-    and every station, count in counts { count <= @by_station[station].size }
+  counts.size == @by_series.size
+    and every series, count in counts { count <= @by_series[series].size }
 }
 
 pub fn Journal.new(station_count: Size) -> Journal {
-  claim result.by_station.size == station_count
-  claim every record: Record { not result.has(record) }
+  claim result.station_count() == station_count
+  claim every entry: Entry { not result.has(entry) }
 
-  Journal { by_station: List.filled(station_count, List<Record>()) }
+  Journal { by_series: List.filled(series_per_station * station_count, List<Entry>()) }
 }
 
-pub fn Journal.station_count(self) -> Size { @by_station.size }
+pub fn Journal.station_count(self) -> Size { @by_series.size / series_per_station }
+
+pub fn Journal.next_number(self, series: Int) -> Size { @by_series[series].size + 1 }
 
 pub fn Journal.counts(self) -> Counts {
   claim @has_reached(result)
-  claim every record: Record { not @has(record) or covers(result, record) }
-  claim every station, count in result { count == @count_from(station) }
+  claim every entry: Entry { not @has(entry) or covers(result, entry) }
+  claim every series, count in result { count == @count_from(series) }
 
-  @by_station.map(tickets => tickets.size)
+  @by_series.map(held => held.size)
 }
 
-// Returns the records that were accepted.
-pub fn Journal.accept_all(edit self, records: [Record]) -> List<Record> {
+// Returns the entries that were accepted.
+pub fn Journal.accept_all(edit self, entries: [Entry]) -> List<Entry> {
   claim @grew_from(old self, result)
-  claim @took_in(old self, records)
+  claim @took_in(old self, entries)
 
-  var accepted = List<Record>()
-  for record in records {
-    if @accept(record) { accepted.push(record) }
+  var accepted = List<Entry>()
+  for entry in entries {
+    if @accept(entry) { accepted.push(entry) }
   }
 
   accepted
 }
 
-// Whether the journal has all that `earlier` had, and `added` lists each of its later tickets once.
-pub spec fn Journal.grew_from(self, earlier: Journal, added: [Record]) -> Bool {
-  (every record: Record {
-    (@has(record) or not earlier.has(record))
-      and added.count_of(record) == if @has(record) and not earlier.has(record) { 1 } else { 0 }
+// Whether the journal has all that `earlier` had, and `added` lists each of its later entries once.
+pub spec fn Journal.grew_from(self, earlier: Journal, added: [Entry]) -> Bool {
+  (every entry: Entry {
+    (@has(entry) or not earlier.has(entry))
+      and added.count_of(entry) == if @has(entry) and not earlier.has(entry) { 1 } else { 0 }
   })
     and every counts: List<Size> {
       if earlier.has_reached(counts) {
-        @has_reached(counts) and added.all(record => not covers(counts, record))
+        @has_reached(counts) and added.all(entry => not covers(counts, entry))
       }
     }
 }
 
-// Whether the journal gained nothing but offered records, and has all of their tickets unless one
+// Whether the journal gained nothing but offered entries, and has all of their numbers unless one
 // of them left a gap.
-pub spec fn Journal.took_in(self, earlier: Journal, offered: [Record]) -> Bool {
-  (every record: Record {
-    not @has(record) or earlier.has(record) or offered.has(record)
-  })
-    and (every station: Size { @count_from(station) >= earlier.count_from(station) })
-    and (not earlier.is_ready_for(offered) or every record in offered { @has_ticket(record) })
+pub spec fn Journal.took_in(self, earlier: Journal, offered: [Entry]) -> Bool {
+  (every entry: Entry { not @has(entry) or earlier.has(entry) or offered.has(entry) })
+    and (every series: Size { @count_from(series) >= earlier.count_from(series) })
+    and (not earlier.is_ready_for(offered) or every entry in offered { @has_number(entry) })
 }
 
-// Adds a record if it's the next from its station. That refuses repeats, and also a record that has
+// Adds an entry if it's the next from its series. That refuses repeats, and also an entry that has
 // overtaken an earlier one, which will come again when the node asks for what it lacks.
-fn Journal.accept(edit self, record: Record) -> Bool {
+fn Journal.accept(edit self, entry: Entry) -> Bool {
   claim every counts: List<Size> {
     if (old self).has_reached(counts) {
-      @has_reached(counts) and not (result and covers(counts, record))
+      @has_reached(counts) and not (result and covers(counts, entry))
     }
   }
 
-  claim result == (old self).awaits(record)
-  claim every station: Size {
-    @count_from(station)
-      == (old self).count_from(station)
-        + if result and station == record.stamp.station { 1 } else { 0 }
+  claim result == (old self).awaits(entry)
+  claim every series: Size {
+    @count_from(series)
+      == (old self).count_from(series) + if result and series == entry.series() { 1 } else { 0 }
   }
 
-  claim if result { not (old self).has(record) }
-  claim every other: Record {
-    @has(other) == ((old self).has(other) or (result and other == record))
+  claim if result { not (old self).has(entry) }
+  claim every other: Entry {
+    @has(other) == ((old self).has(other) or (result and other == entry))
   }
 
-  edit tickets = @by_station[record.stamp.station]
-  if record.stamp.ticket != tickets.size + 1 { return false }
-  tickets.push(record)
+  edit held = @by_series[entry.series()]
+  if entry.number() != held.size + 1 { return false }
+  held.push(entry)
+  if entry is :amendment(amendment) {
+    edit highest = @standing.get_or_insert(amendment.ticket, amendment)
+    if highest.rank < amendment.rank { highest = amendment }
+  }
+
   true
 }
 
-// Returns the records that a journal with these counts lacks, in an order that it will accept.
-pub fn Journal.beyond(self, counts: [Size]) -> List<Record> {
-  claim every record: Record {
-    result.count_of(record) == if @has(record) and not covers(counts, record) { 1 } else { 0 }
+// Returns a ticket as its standing amendment has it, or none if the ticket hasn't arrived.
+pub fn Journal.reading(self, ticket: TicketName) -> Record? {
+  tickets = try @by_series.get(ticket_series(ticket.station))
+  :weighing(record) = try tickets.get(ticket.number - 1) else return none
+  amendment = @standing.get(ticket) else return record
+  Record { ..record, movement: amendment.movement }
+}
+
+// Returns the tickets that these entries issue or amend, as they now read.
+pub fn Journal.readings(self, entries: [Entry]) -> List<Record> {
+  entries.filter_map(entry => @reading(entry.ticket()))
+}
+
+// Returns the entries that a journal with these counts lacks, in an order that it will accept.
+pub fn Journal.beyond(self, counts: [Size]) -> List<Entry> {
+  claim every entry: Entry {
+    result.count_of(entry) == if @has(entry) and not covers(counts, entry) { 1 } else { 0 }
   }
 
   claim resumes_from(result, counts)
 
-  var lacking = List<Record>()
-  for station, tickets in @by_station {
-    invariant every record: Record {
-      lacking.count_of(record)
-        == if record.stamp.station < station and @has(record) and not covers(counts, record) {
-          1
-        } else {
-          0
-        }
+  var lacking = List<Entry>()
+  for series, held in @by_series {
+    invariant every entry: Entry {
+      lacking.count_of(entry)
+        == if entry.series() < series and @has(entry) and not covers(counts, entry) { 1 } else { 0 }
     }
 
-    if counts[station] < tickets.size { lacking.extend(tickets[counts[station]..]) }
+    if counts[series] < held.size { lacking.extend(held[counts[series]..]) }
   }
 
   lacking

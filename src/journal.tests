@@ -1,7 +1,14 @@
-import ./records { Stamp }
+import ./entries { Rank }
+import ./records { Movement, Stamp }
 
-fn ticket(station: Size, number: Size) -> Record {
-  Record { stamp: Stamp { time: 0, station, ticket: number }, movement: :ship(0, 1) }
+fn ticket(station: Size, number: Size) -> Entry {
+  :weighing(Record { stamp: Stamp { time: 0, station, ticket: number }, movement: :ship(0, 1) })
+}
+
+const first_ticket = TicketName { station: 0, number: 1 }
+
+fn amending(time: Size, station: Size, number: Size, movement: Movement) -> Entry {
+  :amendment(Amendment { rank: Rank { time, station, number }, ticket: first_ticket, movement })
 }
 
 test "a repeat is refused, and so is a ticket that would leave a gap" {
@@ -10,7 +17,7 @@ test "a repeat is refused, and so is a ticket that would leave a gap" {
   expect not journal.accept(ticket(1, 1))
   expect not journal.accept(ticket(1, 3))
   expect journal.accept(ticket(1, 2))
-  expect journal.counts() == [0, 2]
+  expect journal.counts() == [0, 0, 2, 0]
 }
 
 test "a peer is sent just what it lacks, even if it's ahead on another station" {
@@ -19,6 +26,25 @@ test "a peer is sent just what it lacks, even if it's ahead on another station" 
     expect journal.accept(record)
   }
 
-  expect journal.beyond([5, 1]) == [ticket(1, 2), ticket(1, 3)]
+  expect journal.beyond([5, 0, 1, 0]) == [ticket(1, 2), ticket(1, 3)]
   expect journal.beyond(journal.counts()).is_empty()
+}
+
+test "an amendment waits for its ticket, and a missing one holds up no ticket" {
+  var journal = Journal(1)
+  expect journal.accept(amending(5, 0, 1, :void))
+  expect not journal.accept(amending(7, 0, 3, :ship(0, 3)))
+  expect journal.reading(first_ticket) is none
+  expect journal.accept(ticket(0, 1))
+  expect journal.reading(first_ticket)?.movement == :void
+}
+
+test "the latest amendment stands, by time and then by station, whichever arrives first" {
+  (outranked, latest) = each(
+    (amending(5, 1, 1, :void), amending(6, 0, 1, :ship(0, 9))),
+    (amending(5, 0, 1, :void), amending(5, 1, 1, :ship(0, 9))),
+  )
+  var journal = Journal(2)
+  _ = journal.accept_all(each([ticket(0, 1), outranked, latest], [latest, ticket(0, 1), outranked]))
+  expect journal.reading(first_ticket)?.movement == :ship(0, 9)
 }

@@ -1,22 +1,23 @@
-// The rules that each station's node follows. A node sends each of its weighings to every peer
-// once, and makes up for whatever is lost by asking its peers, in turn, for the records that it
-// lacks.
+// The rules that each station's node follows. A node sends each of its weighings and amendments to
+// every peer once, and makes up for whatever is lost by asking its peers, in turn, for the entries
+// that it lacks.
+import ./entries { Amendment, Entry, Rank, amendment_series, ticket_series }
 import ./history { Interval }
 import ./journal { Counts, Journal, covers, resumes_from }
 import ./ledger { Ledger }
-import ./records { Movement, Pile, Record, Stamp, Station, Time }
+import ./records { Movement, Pile, Record, Stamp, Station, TicketName, Time }
 import ./replay { Replay, reports_changes }
 
 pub type Body =
-  | request(Counts)  // The sender has this many tickets from each station, and wants the rest.
-  | records(List<Record>)
+  | request(Counts)  // The sender has this many entries from each series, and wants the rest.
+  | entries(List<Entry>)
 
 pub data Message { from: Station, to: Station, body: Body }
 
 // What a node sends in response to an event, and what it had to replay.
 pub data Reaction { messages: List<Message> = [], replay: Replay? = none }
 
-// All that survives a crash. A record is in the journal before the node uses it or sends it on.
+// All that survives a crash. An entry is in the journal before the node uses it or sends it on.
 pub type Disk {
   station: Station,
   journal: Journal,
@@ -24,50 +25,61 @@ pub type Disk {
   snapshot_counts: Counts,  // What the journal held when that was saved.
 }
   claim @journal.has_reached(@snapshot_counts)
-  claim every record: Record {
-    @snapshot.history.records.count_of(record)
-      == if @journal.has(record) and covers(@snapshot_counts, record) { 1 } else { 0 }
-  }
+  claim @journal.agrees_up_to(@snapshot_counts, @snapshot.history.records)
 
 pub type Node { disk: Disk, pub readonly ledger: Ledger, polls: Size = 0 }
-  // The ledger has each of the journal's records exactly once, and no others, even after a crash.
+  // The ledger has each of the journal's tickets as it now reads, and no others, even after a
+  // crash.
   claim every record: Record {
-    @ledger.history.records.count_of(record) == if @disk.journal.has(record) { 1 } else { 0 }
+    @ledger.history.records.has(record) == @disk.journal.reads(record)
   }
   // It stays the same station, with the same peers.
   claim every method {
     @disk.station == old @disk.station
       and @disk.journal.station_count() == (old @disk.journal).station_count()
   }
-  // A node never forgets a record.
+  // A node never forgets a weighing or an amendment.
   claim every method {
-    every record: Record {
-      @disk.journal.has(record) or not (old @disk.journal).has(record)
+    every entry: Entry {
+      @disk.journal.has(entry) or not (old @disk.journal).has(entry)
     }
   }
 
-// Whether this record is in the node's figures.
-pub spec fn Node.has(self, record: Record) -> Bool { @ledger.history.records.count_of(record) > 0 }
+pub spec fn Node.has(self, entry: Entry) -> Bool { @disk.journal.has(entry) }
+
+// Whether this entry is new since `earlier`, and nothing else is.
+spec fn Node.gained_only(self, earlier: Node, added: Entry) -> Bool {
+  not earlier.has(added)
+    and every entry: Entry { @has(entry) == (earlier.has(entry) or entry == added) }
+}
+
+// Whether there's a message with this entry for every other station.
+spec fn Node.tells_every_peer(self, messages: [Message], entry: Entry) -> Bool {
+  every peer in 0..@disk.journal.station_count() {
+    peer == @disk.station
+      or messages.any(sent => sent.to == peer and sent.body == :entries([entry]))
+  }
+}
 
 // Whether the reaction has a revision for each figure that changed, and for no other.
 pub spec fn Reaction.reports(self, before: Node, after: Node) -> Bool {
   reports_changes(@replay?.revisions else [], before.ledger.history, after.ledger.history)
 }
 
-// Whether each message is from this node, and holds only records that it has.
+// Whether each message is from this node, and holds only entries that it has.
 spec fn Node.vouches_for(self, messages: [Message]) -> Bool {
   every message in messages {
     message.from == @disk.station
-      and if message.body is :records(sent) {
-        every record in sent { @has(record) }
+      and if message.body is :entries(sent) {
+        every entry in sent { @has(entry) }
       }
   }
 }
 
-// Whether `records` has just this node's records beyond these counts, with no gaps.
-spec fn Node.has_beyond(self, counts: [Size], records: [Record]) -> Bool {
-  resumes_from(records, counts) and every record: Record {
-    records.count_of(record) == if @has(record) and not covers(counts, record) { 1 } else { 0 }
+// Whether `entries` has just this node's entries beyond these counts, with no gaps.
+spec fn Node.has_beyond(self, counts: [Size], entries: [Entry]) -> Bool {
+  resumes_from(entries, counts) and every entry: Entry {
+    entries.count_of(entry) == if @has(entry) and not covers(counts, entry) { 1 } else { 0 }
   }
 }
 
@@ -78,7 +90,7 @@ pub fn Recovery.replayed(self) -> Int { @from_journal + (@replay?.replayed else 
 
 pub fn Node.new(station: Station, station_count: Size, interval: Interval) -> Node {
   claim result.disk.station == station and result.disk.journal.station_count() == station_count
-  claim every record: Record { not result.has(record) }
+  claim every entry: Entry { not result.has(entry) }
 
   journal = Journal(station_count)
   disk = Disk { station, journal, snapshot: Ledger(interval), snapshot_counts: journal.counts() }
@@ -96,8 +108,9 @@ pub fn Disk.restart(take self) -> (Node, Recovery) {
 
   var ledger = @snapshot
   unsaved = @journal.beyond(@snapshot_counts)
-  replay = ledger.merge(unsaved)
-  recovery = Recovery { from_snapshot: @snapshot.size(), from_journal: unsaved.size, replay }
+  replay = ledger.merge(@journal.readings(unsaved))
+  from_journal = unsaved.count(entry => entry is :weighing(_))
+  recovery = Recovery { from_snapshot: @snapshot.size(), from_journal, replay }
   (Node { disk: self, ledger }, recovery)
 }
 
@@ -111,21 +124,38 @@ pub fn Node.weigh(edit self, time: Time, movement: Movement) -> (Record, Reactio
   claim result.0.stamp.time == time and result.0.stamp.station == @disk.station
 
   // The weighing is always accepted, as a new record, and nothing else is added.
-  claim not (old self).has(result.0)
-  claim every record: Record {
-    @has(record) == ((old self).has(record) or record == result.0)
-  }
+  claim @gained_only(old self, :weighing(result.0))
+  claim @tells_every_peer(result.1.messages, :weighing(result.0))
 
-  // It's sent to every other station.
-  claim every peer in 0..@disk.journal.station_count() {
-    peer == @disk.station
-      or result.1.messages.any(sent => sent.to == peer and sent.body == :records([result.0]))
-  }
+  ticket = @disk.journal.next_number(ticket_series(@disk.station))
+  record = Record { stamp: Stamp { time, station: @disk.station, ticket }, movement }
+  (record, @key_in(:weighing(record)))
+}
 
-  stamp = Stamp { time, station: @disk.station, ticket: @counts()[@disk.station] + 1 }
-  record = Record { stamp, movement }
-  messages = @peers().map(peer => @message(peer, :records([record])))
-  (record, Reaction { messages, replay: @learn([record]) })
+// Corrects or voids any station's ticket. If that hasn't arrived, the amendment waits for it.
+pub fn Node.amend(
+  edit self,
+  time: Time,
+  ticket: TicketName,
+  movement: Movement,
+) -> (Amendment, Reaction) {
+  claim result.1.reports(old self, self)
+  claim @vouches_for(result.1.messages)
+  claim result.0.ticket == ticket and result.0.movement == movement
+  claim result.0.rank.time == time and result.0.rank.station == @disk.station
+
+  // The amendment is always accepted, as a new one, and nothing else is added.
+  claim @gained_only(old self, :amendment(result.0))
+  claim @tells_every_peer(result.1.messages, :amendment(result.0))
+
+  number = @disk.journal.next_number(amendment_series(@disk.station))
+  amendment = Amendment { rank: Rank { time, station: @disk.station, number }, ticket, movement }
+  (amendment, @key_in(:amendment(amendment)))
+}
+
+fn Node.key_in(edit self, entry: Entry) -> Reaction {
+  messages = @peers().map(peer => @message(peer, :entries([entry])))
+  Reaction { messages, replay: @learn([entry]) }
 }
 
 pub fn Node.receive(edit self, message: Message) -> Reaction {
@@ -133,35 +163,32 @@ pub fn Node.receive(edit self, message: Message) -> Reaction {
   claim @vouches_for(result.messages)
 
   // A node learns only what it's sent.
-  claim every record: Record {
-    not @has(record)
-      or (old self).has(record)
-      or (message.body is :records(sent) and sent.has(record))
+  claim every entry: Entry {
+    not @has(entry) or (old self).has(entry) or (message.body is :entries(sent) and sent.has(entry))
   }
 
-  // It accepts the next ticket from any station, and any run of tickets that leaves no gap.
-  claim if message.body is :records([record]) and (old @disk.journal).awaits(record) {
-    @has(record)
-  }
+  // It accepts the next ticket or amendment from any station, and any run of them that leaves no
+  // gap.
+  claim if message.body is :entries([entry]) and (old @disk.journal).awaits(entry) { @has(entry) }
 
-  claim if message.body is :records(sent) { @disk.journal.took_in(old @disk.journal, sent) }
+  claim if message.body is :entries(sent) { @disk.journal.took_in(old @disk.journal, sent) }
 
-  // A request is answered with just the records that its sender lacks, in an order that it accepts.
+  // A request is answered with just the entries that its sender lacks, in an order that it accepts.
   claim if message.body is :request(counts) {
     match result.messages {
-      [] => every record: Record { not @has(record) or covers(counts, record) }
+      [] => every entry: Entry { not @has(entry) or covers(counts, entry) }
       [answer] =>
-        answer.to == message.from and answer.body is :records(sent) and @has_beyond(counts, sent)
+        answer.to == message.from and answer.body is :entries(sent) and @has_beyond(counts, sent)
       else => false
     }
   }
 
   match message.body {
-    :records(records) => Reaction { replay: @learn(records) }
+    :entries(entries) => Reaction { replay: @learn(entries) }
     :request(counts) => {
       lacking = @disk.journal.beyond(counts)
       if lacking.is_empty() { return Reaction {} }
-      Reaction { messages: [@message(message.from, :records(lacking))] }
+      Reaction { messages: [@message(message.from, :entries(lacking))] }
     }
   }
 }
@@ -187,13 +214,13 @@ fn Node.peers(self) -> List<Station> {
     .filter(station => station != @disk.station)
 }
 
-fn Node.learn(edit self, records: [Record]) -> Replay? {
+fn Node.learn(edit self, entries: [Entry]) -> Replay? {
   claim reports_changes(result?.revisions else [], old @ledger.history, @ledger.history)
-  claim @disk.journal.took_in(old @disk.journal, records)
-  claim if records is [record] and (old @disk.journal).awaits(record) { @has(record) }
+  claim @disk.journal.took_in(old @disk.journal, entries)
+  claim if entries is [entry] and (old @disk.journal).awaits(entry) { @has(entry) }
 
-  accepted = @disk.journal.accept_all(records)
-  replay = @ledger.merge(accepted)
+  accepted = @disk.journal.accept_all(entries)
+  replay = @ledger.merge(@disk.journal.readings(accepted))
   if is_snapshot_due(@disk.snapshot.size(), @ledger.size()) {
     @disk.snapshot = @ledger
     @disk.snapshot_counts = @disk.journal.counts()
@@ -207,7 +234,7 @@ fn Node.learn(edit self, records: [Record]) -> Replay? {
 fn is_snapshot_due(saved: Size, known: Size) -> Bool { known - saved >= max(saved / 4, 4) }
 
 // If a poll and its answer both get through, the node has caught up with that peer. It has each of
-// the peer's records, unless it had that ticket already.
+// the peer's entries, unless it had that number already.
 pub fn one_answer_is_enough(take node: Node, take peer: Node) -> ProofOnly<Bool> {
   claim result
 
@@ -215,23 +242,21 @@ pub fn one_answer_is_enough(take node: Node, take peer: Node) -> ProofOnly<Bool>
   request = node.poll() else return proof_only(node.disk.journal.station_count() <= 1)
   if peer.receive(request).messages is [answer] { _ = node.receive(answer) }
   proof_only(
-    every record: Record {
-      not peer.has(record) or node.has(record) or before.disk.journal.has_ticket(record)
+    every entry: Entry {
+      not peer.has(entry) or node.has(entry) or before.disk.journal.has_number(entry)
     }
   )
 }
 
-// Two nodes that have the same records show the same figures, whatever order those arrived in, and
+// Two nodes that have the same entries show the same figures, whatever order those arrived in, and
 // whatever crashes there were.
 pub proof fn same_records_give_same_figures(a: Node, b: Node) {
-  require every record: Record { a.has(record) == b.has(record) }
+  require every entry: Entry { a.has(entry) == b.has(entry) }
 
   claim a.ledger.history.records == b.ledger.history.records
   claim a.ledger.history.cargoes == b.ledger.history.cargoes
   claim every pile: Pile { a.ledger.yard.contents(pile) == b.ledger.yard.contents(pile) }
 
-  // This is what the ledger's proof has to assume.
-  stamps_are_unique(b)
   ledger.same_records_give_same_figures(a.ledger, b.ledger)
 }
 

@@ -84,3 +84,48 @@ test "a restart counts the snapshot's records that a late one makes it replay" {
   (_, recovery) = pit.crash().restart()
   expect (recovery.from_snapshot, recovery.from_journal, recovery.replayed()) == (4, 1, 5)
 }
+
+const first_at_pit = TicketName { station: 0, number: 1 }
+
+test "an amendment takes no ticket number, and the later of two in one second stands" {
+  var pit = Node(0, 1, 4)
+  _ = pit.weigh(10, :load(0, truckload))
+  _ = pit.amend(20, first_at_pit, :void)
+  _ = pit.amend(20, first_at_pit, :load(1, truckload))
+  expect (pit.ledger.yard.contents(0), pit.ledger.yard.contents(1)) == (no_ore, truckload)
+  expect pit.weigh(30, :ship(0, 1)).0.stamp.ticket == 2
+}
+
+test "a waiting amendment survives a crash, and is passed on" {
+  var pit = Node(0, 2, 4), lab = Node(1, 2, 4)
+  _ = pit.weigh(10, :load(0, truckload))
+  expect lab.amend(20, first_at_pit, :load(1, truckload)).1.replay is none
+
+  // These make a snapshot due while the amendment is still waiting.
+  for time in 21..25 { _ = lab.weigh(time, :load(2, truckload)) }
+  lab = lab.crash().restart().0
+  pit.catch_up_with(edit lab)
+  lab.catch_up_with(edit pit)
+  expect lab.ledger.yard.contents(1) == truckload
+  expect lab.crash().restart().0.ledger.history.records == pit.ledger.history.records
+}
+
+test "amendments in one message that cancel out rewind nothing" {
+  var pit = Node(0, 2, 4), port = Node(1, 2, 4)
+  port.receive_all(pit.weigh(10, :load(0, truckload)).1.messages)
+  _ = pit.amend(20, first_at_pit, :void)
+  _ = pit.amend(30, first_at_pit, :load(0, truckload))
+  answer = pit.receive(port.poll() else panic("it has a peer")).messages[0]
+  expect port.receive(answer).replay is none
+  expect port.counts() == pit.counts()
+}
+
+test "a restart amends the snapshot's tickets again, and counts no amendment as a record" {
+  var pit = Node(0, 1, 100)
+  for time in 1..=5 { _ = pit.weigh(time, :load(0, truckload)) }
+  _ = pit.amend(20, first_at_pit, :void)
+  _ = pit.amend(20, TicketName { station: 0, number: 5 }, :void)
+  (node, recovery) = pit.crash().restart()
+  expect node.ledger.yard.contents(0).rock == 3000
+  expect (recovery.from_snapshot, recovery.from_journal, recovery.replayed()) == (4, 1, 4)
+}

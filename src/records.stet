@@ -14,6 +14,9 @@ pub data Stamp { time: Time, station: Station, ticket: Size }
 
 pub Stamp is Ordered
 
+// What people call a ticket, such as pit#3. A station can name one that it hasn't received.
+pub data TicketName { station: Station, number: Size }
+
 pub type Movement =
   | load(to: Pile, ore: Ore)
   | transfer(from: Pile, to: Pile, rock: Kilograms)
@@ -44,6 +47,8 @@ pub spec fn is_merged(after: [Record], before: [Record], arrivals: [Record]) -> 
       == (arrivals.has(record) or (before.has(record) and not has_stamp(arrivals, record.stamp)))
   }
 }
+
+pub fn Stamp.name(self) -> TicketName { TicketName { station: @station, number: @ticket } }
 
 pub fn Movement.source(self) -> Pile? {
   match self {

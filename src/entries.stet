@@ -1,0 +1,44 @@
+// What stations key in and pass to each other: weighings, and amendments to their tickets.
+import ./records { Movement, Record, Station, TicketName, Time }
+
+// Names an amendment, and decides which of a ticket's amendments stands: the highest. Each station
+// numbers its amendments from 1, apart from its tickets.
+pub data Rank { time: Time, station: Station, number: Size }
+
+pub Rank is Ordered
+
+// Says that a ticket should read as `movement`, which is `:void` to void it.
+pub data Amendment { rank: Rank, ticket: TicketName, movement: Movement }
+
+// A weighing's record stays as it was first keyed in.
+pub type Entry = weighing(Record) | amendment(Amendment)
+
+// Each station has two series of entries, so that a gap in one doesn't hold up the other.
+pub const series_per_station = 2
+
+pub fn ticket_series(station: Station) -> Int { series_per_station * station }
+
+pub fn amendment_series(station: Station) -> Int { series_per_station * station + 1 }
+
+pub fn Entry.series(self) -> Int {
+  match self {
+    :weighing(record) => ticket_series(record.stamp.station)
+    :amendment(amendment) => amendment_series(amendment.rank.station)
+  }
+}
+
+// The entry's place in its series, from 1.
+pub fn Entry.number(self) -> Size {
+  match self {
+    :weighing(record) => record.stamp.ticket
+    :amendment(amendment) => amendment.rank.number
+  }
+}
+
+// The ticket that this entry issues or amends.
+pub fn Entry.ticket(self) -> TicketName {
+  match self {
+    :weighing(record) => record.stamp.name()
+    :amendment(amendment) => amendment.ticket
+  }
+}
