@@ -1,6 +1,7 @@
 import ./helpers { load }
 import ./network { Faults }
 import ./parser
+import ./scenario { Step }
 import ./simulation { Settings }
 
 test "the audit notices a weighing that's missing, extra or different" {
@@ -8,12 +9,12 @@ test "the audit notices a weighing that's missing, extra or different" {
   faults = Faults { loss: 0, repeats: 0, max_delay: 0 }
   var simulation = Simulation(scenario, Settings { seed: 1, faults, checkpoint_interval: 1 })
   weighing = load(1, 0, 100, 30)
-  expect disagreeing_stations(scenario.mine, simulation, [weighing]) == [0, 1]
+  expect disagreeing_stations(scenario.mine, simulation, [weighing], []) == [0, 1]
 
   simulation.run(_ => {})
-  expect disagreeing_stations(scenario.mine, simulation, [weighing]).is_empty()
-  expect disagreeing_stations(scenario.mine, simulation, []) == [0, 1]
-  expect disagreeing_stations(scenario.mine, simulation, [load(1, 0, 100, 31)]) == [0, 1]
+  expect disagreeing_stations(scenario.mine, simulation, [weighing], []).is_empty()
+  expect disagreeing_stations(scenario.mine, simulation, [], []) == [0, 1]
+  expect disagreeing_stations(scenario.mine, simulation, [load(1, 0, 100, 31)], []) == [0, 1]
 }
 
 test "the weighings are numbered as they reach each station, even while it's down" {
@@ -34,4 +35,34 @@ test "the weighings are numbered as they reach each station, even while it's dow
     Stamp { time: 9000, station: 0, ticket: 1 },
     Stamp { time: 1800, station: 1, ticket: 3 },
   ]
+}
+
+test "the audit notices an amendment that's missing, extra or different, even if it's outranked" {
+  scenario = Scenario {
+    mine: Mine { stations: ["a", "b"], piles: ["x"] },
+    steps: [
+      Step { time: 1, station: 0, action: :weigh(1, :ship(0, 5)) },
+      Step { time: 2, station: 1, action: :amend(TicketName { station: 0, number: 1 }, :void) },
+      Step {
+        time: 3,
+        station: 0,
+        action: :amend(TicketName { station: 0, number: 1 }, :ship(0, 6)),
+      },
+    ],
+  }
+
+  faults = Faults { loss: 0, repeats: 0, max_delay: 0 }
+  var simulation = Simulation(scenario, Settings { seed: 1, faults, checkpoint_interval: 1 })
+  simulation.run(_ => {})
+  weighings = weighings_of(scenario)
+  [outranked, standing] = amendments_of(scenario) else panic("there are two")
+  expect disagreeing_stations(scenario.mine, simulation, weighings, [outranked, standing])
+    .is_empty()
+
+  lost = Amendment { ..outranked, rank: Rank { ..outranked.rank, number: 2 } }
+  different = Amendment { ..outranked, movement: :ship(0, 7) }
+  others: List<List<Amendment>> = [[outranked, lost, standing], [standing], [different, standing]]
+  for amendments in others {
+    expect disagreeing_stations(scenario.mine, simulation, weighings, amendments) == [0, 1]
+  }
 }

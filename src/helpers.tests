@@ -1,8 +1,8 @@
 // Ways to write and generate records, and to compare a ledger with the model.
 import ./ledger { Ledger }
-import ./model { Model }
+import ./model { Model, tickets_for }
 import ./ore { Kilograms, Ore }
-import ./records { Movement, Pile, Record, Stamp }
+import ./records { Movement, Pile, Record, Stamp, TicketName }
 import ./scenario { Mine, Step }
 
 // Each of these has its time as its ticket number.
@@ -59,6 +59,36 @@ pub fn Sketch.step(self, keyed_in_after: Small) -> Step {
     station: @station,
     action: :weigh(tick * @time, @record(0).movement),
   }
+}
+
+// `pick` chooses the ticket, and the sketch gives the step's time and station and the new reading.
+pub data AmendmentSketch { pick: Small, sketch: Sketch, is_void: Bool }
+
+// Adds a valid amendment for each sketch that comes after some weighing.
+pub fn with_amendments(steps: [Step], sketches: [AmendmentSketch]) -> List<Step> {
+  var all = copy steps
+  for amendment in sketches {
+    time = 2 * tick * amendment.sketch.time
+    issued = tickets_for(steps.filter(step => step.time <= time))
+    if issued.is_empty() { continue }
+    Record { stamp, movement } = issued[amendment.pick % issued.size]
+    kind: Kind = match movement {
+      :load(_, _) => :load
+      :transfer(_, _, _) => :transfer
+      else => :ship
+    }
+
+    reading: Movement = if amendment.is_void {
+      :void
+    } else {
+      Sketch { ..amendment.sketch, kind }.record(0).movement
+    }
+
+    ticket = TicketName { station: stamp.station, number: stamp.ticket }
+    all.push(Step { time, station: amendment.sketch.station, action: :amend(ticket, reading) })
+  }
+
+  all
 }
 
 pub fn expect_agreement(ledger: Ledger, expected: Model) {

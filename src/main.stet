@@ -70,7 +70,8 @@ fn simulate(scenario: Scenario, options: Options) -> u8 {
 fn report_audit(scenario: Scenario, simulation: Simulation) -> u8 {
   mine = scenario.mine
   weighings = audit.weighings_of(scenario)
-  disagreeing = audit.disagreeing_stations(mine, simulation, weighings)
+  disagreeing =
+    audit.disagreeing_stations(mine, simulation, weighings, audit.amendments_of(scenario))
   if not disagreeing.is_empty() {
     names = system.unquoted_line(disagreeing.map(station => mine.stations[station]).join(", "))
     return io.report(1, "stockpile: these stations differ from a full replay: {names}")

@@ -1,7 +1,7 @@
 // A slow, plain model of the mine, written from SPEC.md. It sorts the records and replays them all,
 // and calls none of the program's functions.
 import ./ore { Ore }
-import ./records { Record, Stamp }
+import ./records { Movement, Record, Stamp }
 import ./scenario { Step }
 
 pub data Model {
@@ -21,6 +21,28 @@ pub fn tickets_for(steps: [Step]) -> List<Record> {
   }
 
   records
+}
+
+// What each of a ticket's amendments says, with the one that stands last. They go by time, then by
+// station, and then as listed.
+pub fn amendments_to(record: Record, steps: [Step]) -> List<Movement> {
+  var movements = List<Movement>()
+  for step in steps.sorted_by(step => (step.time, step.station)) {
+    :amend(ticket, movement) = step.action else continue
+    if (ticket.station, ticket.number) == (record.stamp.station, record.stamp.ticket) {
+      movements.push(movement)
+    }
+  }
+
+  movements
+}
+
+// The tickets, as if each had been written as its standing amendment says.
+pub fn amended_tickets_for(steps: [Step]) -> List<Record> {
+  tickets_for(steps).map(record => Record {
+    ..record,
+    movement: amendments_to(record, steps).last() else record.movement,
+  })
 }
 
 pub fn replay_everything(unsorted: [Record], pile_count: Size) -> Model {

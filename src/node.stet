@@ -116,6 +116,15 @@ pub fn Disk.restart(take self) -> (Node, Recovery) {
 
 pub fn Node.counts(self) -> Counts { @disk.journal.counts() }
 
+// Returns every weighing and amendment that the node has, one series after another.
+pub fn Node.entries(self) -> List<Entry> {
+  claim every entry: Entry {
+    result.count_of(entry) == if @has(entry) { 1 } else { 0 }
+  }
+
+  @disk.journal.beyond(List.filled(@counts().size, Size(0)))
+}
+
 // Gives a weighing the station's next ticket number.
 pub fn Node.weigh(edit self, time: Time, movement: Movement) -> (Record, Reaction) {
   claim result.1.reports(old self, self)

@@ -1,10 +1,11 @@
 // Runs a scenario on a node for each station, joined by the simulated network.
+import ./entries { Amendment }
 import ./history { Interval }
 import ./ledger { Ledger }
 import ./network { Faults, Network }
 import ./node { Disk, Node, Reaction, Recovery }
 import ./ore { Ore }
-import ./records { Movement, Record, Station, Time }
+import ./records { Movement, Record, Station, TicketName, Time }
 import ./replay { Replay }
 import ./scenario { Scenario, Step }
 import ./yard { Yard }
@@ -13,7 +14,8 @@ pub data Settings { seed: Int, faults: Faults, checkpoint_interval: Interval }
 
 pub type Happening =
   | weighed(Record, cargo: Ore)  // The cargo is the station's estimate at the time.
-  | put_on_paper(Movement)
+  | amended(Amendment)
+  | put_on_paper(Paper)
   | replayed(Replay)
   | disconnected
   | reconnected
@@ -23,9 +25,10 @@ pub type Happening =
 
 pub data Event { time: Time, station: Station, happening: Happening }
 
-// Trucks keep coming while a node is down. Their tickets are keyed in when it restarts.
-type PaperTicket { weighed_at: Time, movement: Movement }
-type Site = up(Node) | down(Disk, List<PaperTicket>)
+// Trucks keep coming while a node is down. Their tickets, and any amendments, are keyed in when it
+// restarts.
+pub type Paper = weighing(Time, Movement) | amendment(Time, TicketName, Movement)
+type Site = up(Node) | down(Disk, List<Paper>)
 
 pub type Simulation {
   now: Time = 0,
@@ -61,7 +64,7 @@ pub fn Simulation.new(scenario: Scenario, settings: Settings) -> Simulation {
   }
 }
 
-// Runs until the scenario is over and every node has every record.
+// Runs until the scenario is over and every node has every weighing and amendment.
 pub fn Simulation.run(edit self, observe: fn(Event)) {
   loop {
     step_due = @steps.last()?.time
@@ -84,15 +87,18 @@ pub fn Simulation.run(edit self, observe: fn(Event)) {
 }
 
 // Returns none while the station is down.
-pub fn Simulation.ledger(self, station: Station) -> read Ledger? {
-  if @sites[station] is :up(node) { node.ledger } else { none }
+pub fn Simulation.node(self, station: Station) -> read Node? {
+  if @sites[station] is :up(node) { node } else { none }
 }
+
+pub fn Simulation.ledger(self, station: Station) -> read Ledger? { @node(station)?.ledger }
 
 // A step that would change nothing, such as crashing a node that's down, is passed over.
 fn Simulation.take_step(edit self, step: Step) {
   station = step.station
   match step.action {
-    :weigh(weighed_at, movement) => @weigh(station, weighed_at, movement)
+    :weigh(weighed_at, movement) => @key_in(station, :weighing(weighed_at, movement))
+    :amend(ticket, movement) => @key_in(station, :amendment(step.time, ticket, movement))
     :control(:disconnect) => if @network.reaches(station) {
       @network.disconnect(station)
       @note(station, :disconnected)
@@ -107,17 +113,25 @@ fn Simulation.take_step(edit self, step: Step) {
   }
 }
 
-fn Simulation.weigh(edit self, station: Station, weighed_at: Time, movement: Movement) {
+fn Simulation.key_in(edit self, station: Station, paper: Paper) {
   match edit @sites[station] {
-    :up(node) => {
-      (record, reaction) = node.weigh(weighed_at, movement)
-      cargo = node.ledger.history.cargo_of(record) else panic("a node has its own weighings")
-      @note(station, :weighed(record, cargo))
-      @react(station, reaction)
+    :up(node) => match paper {
+      :weighing(weighed_at, movement) => {
+        (record, reaction) = node.weigh(weighed_at, movement)
+        cargo = node.ledger.history.cargo_of(record)
+          else panic("a node has its own weighings before any amendment to them")
+        @note(station, :weighed(record, cargo))
+        @react(station, reaction)
+      }
+      :amendment(time, ticket, movement) => {
+        (amendment, reaction) = node.amend(time, ticket, movement)
+        @note(station, :amended(amendment))
+        @react(station, reaction)
+      }
     }
-    :down(_, paper) => {
-      paper.push(PaperTicket { weighed_at, movement })
-      @note(station, :put_on_paper(movement))
+    :down(_, waiting) => {
+      waiting.push(paper)
+      @note(station, :put_on_paper(paper))
     }
   }
 }
@@ -129,11 +143,11 @@ fn Simulation.crash(edit self, station: Station) {
 }
 
 fn Simulation.restart(edit self, station: Station) {
-  :down(disk, paper) = @sites.remove(station) else panic("only a node that's down can restart")
+  :down(disk, waiting) = @sites.remove(station) else panic("only a node that's down can restart")
   (node, recovery) = disk.restart()
   @sites.insert(station, :up(node))
   @note(station, :restarted(recovery))
-  for ticket in paper { @weigh(station, ticket.weighed_at, ticket.movement) }
+  for paper in waiting { @key_in(station, paper) }
 }
 
 // A node that's down never hears the message.
@@ -145,7 +159,7 @@ fn Simulation.deliver(edit self) {
   }
 }
 
-// Nodes that have the same records have nothing to tell each other. So once all that are in touch
+// Nodes that have the same entries have nothing to tell each other. So once all that are in touch
 // do, polling pauses until something else happens, and quiet hours cost nothing to simulate.
 fn Simulation.poll(edit self) {
   if @are_caught_up() {

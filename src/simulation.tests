@@ -1,5 +1,9 @@
-import ./helpers { Sketch, Small, SmallPile, expect_agreement, pile_count, small_mine, tick }
-import ./model { replay_everything, tickets_for }
+import ./audit
+import ./helpers {
+  AmendmentSketch, Sketch, Small, SmallPile, expect_agreement, pile_count, small_mine, tick,
+  with_amendments,
+}
+import ./model { amended_tickets_for, replay_everything, tickets_for }
 import ./parser
 import ./scenario { Control }
 
@@ -38,6 +42,26 @@ test "whatever fails, every station ends with the model's figures for every weig
   for station in 0..4 {
     expect_agreement(simulation.ledger(station) else panic("it's still down"), expected)
   }
+}
+
+test "whatever fails, every station ends with every amendment, and the figures of those that stand" (
+  plans: List<Plan>,
+  sketches: List<AmendmentSketch>,
+  seed: Int,
+) {
+  steps = with_amendments(plans.map(plan => plan.step()), sketches)
+  scenario = Scenario { mine: small_mine, steps }
+  var simulation = Simulation(scenario, Settings { ..calm, seed, faults: each(calm.faults, rough) })
+  simulation.run(_ => {})
+  expected = replay_everything(amended_tickets_for(steps), pile_count)
+  for station in 0..4 {
+    node = simulation.node(station) else panic("it's still down")
+    expect_agreement(node.ledger, expected)
+    expect node.entries().count(entry => entry is :amendment(_)) == steps.size - plans.size
+  }
+
+  (weighings, amendments) = (audit.weighings_of(scenario), audit.amendments_of(scenario))
+  expect audit.disagreeing_stations(small_mine, simulation, weighings, amendments).is_empty()
 }
 
 // Returns the rock in the pile at each `show`, and then at port when all is over.

@@ -4,9 +4,9 @@ import ./history { History }
 import ./ledger { Ledger }
 import ./ore { Ore, no_ore }
 import ./records { Record }
-import ./scenario { Mine, time_text }
+import ./scenario { Mine, ticket_text, time_text }
 import ./tally { Tally }
-import ./timeline { movement_text, ticket_name }
+import ./timeline { movement_text }
 import ./network { Traffic }
 
 pub fn text(mine: Mine, ledger: Ledger, tally: Tally, traffic: Traffic) -> Text {
@@ -35,7 +35,7 @@ fn ore_row(label: Str, ore: Ore) -> List<Text> {
 
 fn ticket_cells(mine: Mine, record: Record) -> List<Text> {
   [
-    ticket_name(mine, record.stamp),
+    ticket_text(mine, record.stamp.name()),
     time_text(record.stamp.time),
     movement_text(mine, record.movement),
   ]

@@ -38,7 +38,7 @@ pub fn Tally.note(edit self, event: Event) {
       effort.replayed += recovery.replayed()
       effort.from_start += recovery.from_snapshot + recovery.from_journal
     }
-    :put_on_paper(_) | :disconnected | :reconnected | :shown(_) => {}
+    :amended(_) | :put_on_paper(_) | :disconnected | :reconnected | :shown(_) => {}
   }
 }
 

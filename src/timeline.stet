@@ -1,18 +1,20 @@
 // Words the events of a simulation as they happen.
+import ./entries { Amendment }
 import ./node { Recovery }
 import ./ore { Ore }
-import ./records { Figures, Movement, Stamp, Station }
+import ./records { Figures, Movement, Station }
 import ./replay { Replay, Revision }
-import ./scenario { Mine, time_text }
-import ./simulation { Event }
+import ./scenario { Mine, movement_words, ticket_text, time_text }
+import ./simulation { Event, Paper }
 import ./yard { Yard }
 
 pub fn lines(mine: Mine, event: Event) -> List<Text> {
   sentences: List<Text> = match event.happening {
     :weighed(record, cargo) => [
-      "{ticket_name(mine, record.stamp)} {movement_text(mine, record.movement)}: {figures_text(record.movement.figures(cargo))}",
+      "{ticket_text(mine, record.stamp.name())} {movement_text(mine, record.movement)}: {figures_text(record.movement.figures(cargo))}",
     ]
-    :put_on_paper(movement) => ["is down, so a {movement_text(mine, movement)} waits on paper"]
+    :amended(amendment) => [amendment_text(mine, amendment)]
+    :put_on_paper(paper) => ["is down, so a {paper_text(mine, paper)} waits on paper"]
     :replayed(replay) => replay_sentences(mine, event.station, replay)
     :disconnected => ["is disconnected"]
     :reconnected => ["is reconnected"]
@@ -25,16 +27,26 @@ pub fn lines(mine: Mine, event: Event) -> List<Text> {
   sentences.map(sentence => "{time_text(event.time)} [{mine.stations[event.station]}] {sentence}")
 }
 
-pub fn ticket_name(mine: Mine, stamp: Stamp) -> Text {
-  "{mine.stations[stamp.station]}#{stamp.ticket}"
-}
-
 pub fn movement_text(mine: Mine, movement: Movement) -> Text {
   match movement {
     :load(to, _) => "load onto {mine.piles[to]}"
     :transfer(from, to, _) => "transfer from {mine.piles[from]} to {mine.piles[to]}"
     :ship(from, _) => "shipment from {mine.piles[from]}"
     :void => "void"
+  }
+}
+
+fn amendment_text(mine: Mine, amendment: Amendment) -> Text {
+  ticket = ticket_text(mine, amendment.ticket)
+  if amendment.movement is :void { return "voids {ticket}" }
+  "corrects {ticket} to {movement_words(mine, amendment.movement)}"
+}
+
+fn paper_text(mine: Mine, paper: Paper) -> Text {
+  match paper {
+    :weighing(_, movement) => movement_text(mine, movement)
+    :amendment(_, ticket, :void) => "void of {ticket_text(mine, ticket)}"
+    :amendment(_, ticket, _) => "correction of {ticket_text(mine, ticket)}"
   }
 }
 
@@ -69,7 +81,7 @@ fn revision_text(mine: Mine, revision: Revision) -> Text {
   change = now.cargo.phosphate - was.cargo.phosphate
   sign = if change < 0 { "" } else { "+" }
   cargoes = "from {figures_text(was)} to {figures_text(now)}"
-  "revises {ticket_name(mine, record.stamp)} {cargoes}, {sign}{change.with_commas()} kg phosphate"
+  "revises {ticket_text(mine, record.stamp.name())} {cargoes}, {sign}{change.with_commas()} kg phosphate"
 }
 
 fn recovery_text(recovery: Recovery) -> Text {
