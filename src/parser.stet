@@ -1,6 +1,6 @@
 // Reads a scenario file. README.md describes the format.
 import ./ore { Kilograms, Ore }
-import ./records { Movement, Pile, Time }
+import ./records { Movement, Pile, TicketName, Time }
 import ./scenario { Action, Control, Mine, Scenario, Step }
 
 pub table Problem  | message: Str {
@@ -12,12 +12,16 @@ pub table Problem  | message: Str {
   bad_time         | "expected a time such as 08:30 or 08:30:15"
   unknown_station  | "that station isn't on the `stations` line"
   unknown_pile     | "that pile isn't on the `piles` line"
-  bad_action       | "expected `load PILE KG PHOSPHATE_KG`, `transfer FROM TO KG`, `ship PILE KG`, disconnect, reconnect, crash, restart or show"
+  bad_action       | "expected `load PILE KG PHOSPHATE_KG`, `transfer FROM TO KG`, `ship PILE KG`, `correct TICKET ...`, `void TICKET`, disconnect, reconnect, crash, restart or show"
   bad_weight       | "expected whole kilograms, from 0 to 2^63 - 1"
   too_rich         | "a load can't have more phosphate than rock"
   too_much_rock    | "the loads add up to more than 2^63 - 1 kg"
   same_pile        | "a transfer needs two different piles"
   weighed_later    | "a ticket can't be keyed in before it's weighed"
+  bad_ticket       | "expected a ticket such as pit#3"
+  unknown_ticket   | "no earlier step issues that ticket"
+  changed_kind     | "a correction can't change a ticket's kind"
+  amended_time     | "an amendment can't have a `weighed` time"
 }
 
 pub data InvalidLine { line_number: Int, problem: Problem }
@@ -29,6 +33,7 @@ type Parser {
   stations: Names = Map(),
   piles: Names = Map(),
   steps: List<Step> = [],
+  line_numbers: List<Int> = [],  // There's one for each step.
   loaded: Int = 0,
 }
 
@@ -36,9 +41,11 @@ pub fn parse(text: Str) -> Scenario {
   var parser = Parser {}
   lines = text.trim_prefix("\u{feff}").lines()
   for index, line in lines {
-    words = line.cut('#').0.words().list()
+    words = without_comment(line, is_step: not parser.piles.is_empty()).words().list()
     if words.is_empty() { continue }
-    parser.read_line(words) catch problem { fail InvalidLine { line_number: index + 1, problem } }
+    parser.read_line(words, index + 1) catch problem {
+      fail InvalidLine { line_number: index + 1, problem }
+    }
   }
 
   if parser.piles.is_empty() {
@@ -46,11 +53,24 @@ pub fn parse(text: Str) -> Scenario {
     fail InvalidLine { line_number: lines.size + 1, problem }
   }
 
+  parser.check_amendments()
   mine = Mine { stations: parser.stations.keys(), piles: parser.piles.keys() }
   Scenario { mine, steps: parser.steps }
 }
 
-fn Parser.read_line(edit self, words: [Str]) {
+// A `#` starts a comment, unless it's the one in the name of the ticket that a step amends.
+fn without_comment(line: Str, is_step: Bool) -> Str {
+  (start, some(rest)) = line.cut('#') else return line
+  if is_step
+      and start.words().list() is [_, _, "correct" | "void", name]
+      and start.ends_with(name) {
+    return line[..start.size + 1 + rest.find_or_end('#')]
+  }
+
+  start
+}
+
+fn Parser.read_line(edit self, words: [Str], line_number: Int) {
   if @stations.is_empty() {
     if words is not ["stations", _, ..] { fail Problem.no_stations }
     @stations = parse_names(words[1..])
@@ -61,12 +81,41 @@ fn Parser.read_line(edit self, words: [Str]) {
     step = @step(words)
 
     // No pile or total can exceed all that was loaded, so this keeps every sum of ore in range.
-    if step.action is :weigh(_, :load(_, ore)) {
+    if step.action is :weigh(_, :load(_, ore)) | :amend(_, :load(_, ore)) {
       @loaded = @loaded.checked_add(ore.rock) else fail Problem.too_much_rock
     }
 
     @steps.push(step)
+    @line_numbers.push(line_number)
   }
+}
+
+// Steps may be listed in any order, so no ticket's name is known until they've all been read.
+fn Parser.check_amendments(self) {
+  if not @steps.any(step => step.action is :amend(_, _)) { return }
+  var issued = List.filled(@stations.size, List<Movement>())
+  for at in List.filled_by(@steps.size, at => at).sorted_by(at => @steps[at].time) {
+    (step, line_number) = (@steps[at], @line_numbers[at])
+    match step.action {
+      :weigh(_, movement) => issued[step.station].push(movement)
+      :amend(ticket, movement) => {
+        first_keyed = issued[ticket.station].get(ticket.number - 1)
+          else fail InvalidLine { line_number, problem: :unknown_ticket }
+        if not can_become(first_keyed, movement) {
+          fail InvalidLine { line_number, problem: :changed_kind }
+        }
+      }
+      :control(_) => {}
+    }
+  }
+}
+
+table can_become(first_keyed: Movement, amended: Movement) -> Bool {
+  _                  | :void              => true
+  :load(_, _)        | :load(_, _)        => true
+  :transfer(_, _, _) | :transfer(_, _, _) => true
+  :ship(_, _)        | :ship(_, _)        => true
+  _                  | _                  => false
 }
 
 fn parse_names(words: [Str]) -> Names {
@@ -89,13 +138,28 @@ fn Parser.step(self, words: [Str]) -> Step {
 
 fn Parser.action(self, words: [Str], now: Time) -> Action {
   if words is [word] and Control.from_name(word) is some(control) { return :control(control) }
-  ["weighed", time_word] = words.last_items(2) else return :weigh(now, @movement(words))
-
-  // Without a colon, the words are a pile that's called "weighed" and a weight.
-  if not time_word.has(':') { return :weigh(now, @movement(words)) }
+  if words is ["correct" | "void", ..] { return @amendment(words) }
+  time_word = weighed_time_word(words) else return :weigh(now, @movement(words))
   weighed_at = parse_time(time_word) else fail Problem.bad_time
   if weighed_at > now { fail Problem.weighed_later }
   :weigh(weighed_at, @movement(words[..words.size - 2]))
+}
+
+fn Parser.amendment(self, words: [Str]) -> Action {
+  if weighed_time_word(words) is not none { fail Problem.amended_time }
+  match words {
+    ["void", ticket] => :amend(@ticket(ticket), :void)
+    ["correct", ticket, ..] => :amend(@ticket(ticket), @movement(words[2..]))
+    else => fail Problem.bad_action
+  }
+}
+
+// Returns the last word, if the words end with `weighed TIME`.
+fn weighed_time_word(words: [Str]) -> Str? {
+  ["weighed", word] = words.last_items(2) else return none
+
+  // Without a colon, the words are a pile that's called "weighed" and a weight.
+  if word.has(':') { word } else { none }
 }
 
 fn Parser.movement(self, words: [Str]) -> Movement {
@@ -106,6 +170,13 @@ fn Parser.movement(self, words: [Str]) -> Movement {
     ["ship", from, rock] => :ship(@pile(from), parse_weight(rock))
     else => fail Problem.bad_action
   }
+}
+
+fn Parser.ticket(self, name: Str) -> TicketName {
+  (station_name, some(digits)) = name.cut('#') else fail Problem.bad_ticket
+  station = @stations.get(station_name) else fail Problem.unknown_station
+  number = digits.parse_digits(10) else fail Problem.bad_ticket
+  TicketName { station, number: Size.of(number) else fail Problem.unknown_ticket }
 }
 
 fn Parser.pile(self, name: Str) -> Pile { @piles.get(name) else fail Problem.unknown_pile }

@@ -69,3 +69,62 @@ test "the loads may add up to the largest number, and no more" {
   expect problem_with(largest) is none
   expect problem_with(largest + "09:00 pit load weighed 1 0") == :too_much_rock
 }
+
+// These issue pit#1, pit#2 and port#1.
+const tickets = """
+  06:00 pit load north 10 1
+  06:00 pit transfer north weighed 5
+  07:00 port ship north 5 weighed 05:00
+
+  """
+
+fn action_of(line: Str) -> Action { parse(header + tickets + line).steps[3].action }
+
+test "only the # in an amendment's ticket starts no comment" {
+  comment = each("", "# c", " # see pit#2", "\t#")
+  ticket = TicketName { station: 1, number: 1 }
+  expect action_of("08:00 pit void\tport#1{comment}") == :amend(ticket, :void)
+  expect action_of("08:00 pit correct port#1 ship weighed 7{comment}")
+    == :amend(ticket, :ship(1, 7))
+  expect action_of("08:00 pit ship north 7#1") == :weigh(28_800, :ship(0, 7))
+  expect parse("stations a void b#1\npiles c correct d#1").mine
+    == Mine { stations: ["a", "void", "b"], piles: ["c", "correct", "d"] }
+}
+
+test "an amendment that makes no sense is refused" {
+  (action, problem) = each(
+    ("void", Problem.bad_action),
+    ("void #1", Problem.bad_action),
+    ("void pit#1 now", Problem.bad_action),
+    ("correct pit#1", Problem.bad_action),
+    ("correct pit#1 void", Problem.bad_action),
+    ("void pit #1", Problem.bad_ticket),
+    ("void pit#", Problem.bad_ticket),
+    ("void pit#-1", Problem.bad_ticket),
+    ("void mill#1", Problem.unknown_station),
+    ("void pit#0", Problem.unknown_ticket),
+    ("void pit#3", Problem.unknown_ticket),
+    ("void pit#9223372036854775807", Problem.unknown_ticket),
+    ("correct pit#1 ship north 1", Problem.changed_kind),
+    ("correct pit#2 load north 1 1", Problem.changed_kind),
+    ("correct port#1 transfer north weighed 1", Problem.changed_kind),
+    ("void pit#1 weighed 06:00", Problem.amended_time),
+    ("correct pit#1 load north 1 1 weighed 08:00", Problem.amended_time),
+    ("correct pit#1 load south 1 1", Problem.unknown_pile),
+    ("correct pit#1 load north 1 2", Problem.too_rich),
+    ("correct pit#1 load north 9223372036854775798 0", Problem.too_much_rock),
+    ("correct pit#2 transfer north north 1", Problem.same_pile),
+    ("correct port#1 ship north -1", Problem.bad_weight),
+  )
+  expect problem_with(tickets + "08:00 pit {action}") == problem
+}
+
+test "an amendment comes after its ticket's step, by time and then as listed" {
+  expect problem_with("07:00:01 pit void port#1\n" + tickets) is none
+  expect problem_with(tickets + "07:00 pit void port#1") is none
+  expect problem_with(tickets + "06:59 pit void port#1") == :unknown_ticket
+  expect parse(header + "\n07:00 pit void port#1\n" + tickets) fails InvalidLine {
+    line_number: 4,
+    problem: :unknown_ticket,
+  }
+}
