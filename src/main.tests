@@ -29,6 +29,22 @@ test "--quiet prints just the summary" with scenarios {
 // On this network, each weighing reaches every station before the next one is made.
 const calm = "--loss 0 --repeats 0 --delay 0"
 
+const example_files = embed "../examples/"
+
+fn example_file(name: Str) -> Text {
+  (_, bytes) =
+    example_files.first_where(file => file.0 == name) else panic("there's no such example")
+  bytes.utf8_lossy()
+}
+
+test "the examples with amendments print what's kept beside them" with scenarios {
+  name = each("correction", "voids", "competing", "on-paper")
+  with_tool(() => {
+    expect run_command("run - {calm}", input: example_file("{name}.txt"))
+      == CommandResult { stdout: example_file("{name}.out") }
+  })
+}
+
 // Leaves out the spaces that line up the columns.
 fn lines_of(output: Str) -> List<Text> { output.lines().map(line => line.words().list().join(" ")) }
 
@@ -80,6 +96,50 @@ test "--checkpoint-every sets how far back a late record goes, also after a cras
     input = "stations pit\npiles north\n{loads}{late}"
     expect run_command("run - --checkpoint-every {interval}", input: input).stdout
       .contains("rewinds north and replays {replayed} of 10 records")
+  })
+}
+
+test "an amendment that's waiting or changes nothing rewinds nothing, nor does a ticket that arrives void"
+    with scenarios {
+  input = """
+    stations pit lab
+    piles north
+    06:00 pit disconnect
+    06:10 pit load north 100 30
+    06:20 lab ship north 0
+    06:30 lab void pit#1
+    06:40 lab correct lab#1 ship north 0
+    06:50 lab void lab#1
+    07:00 lab void lab#1
+    """
+  with_tool(() => {
+    lines = lines_of(run_command("run - {calm}", input: input).stdout)
+    expect lines.filter(line => line.contains("[lab]"))[1..] == [
+      "06:30:00 [lab] voids pit#1",
+      "06:40:00 [lab] corrects lab#1 to ship north 0",
+      "06:50:00 [lab] voids lab#1",
+      "06:50:00 [lab] gets 1 late record, rewinds north and replays 0 of 1 record",
+      "06:50:00 [lab] revises lab#1 from nothing to void, +0 kg phosphate",
+      "07:00:00 [lab] voids lab#1",
+      "07:01:00 [lab] gets 1 late record, rewinds nothing and replays 0 of 1 record",
+    ]
+  })
+}
+
+test "an amendment on paper ranks by its step's time, and not by the restart's" with scenarios {
+  input = """
+    stations pit lab
+    piles north
+    06:00 pit load north 100 30
+    06:10 lab crash
+    06:20 lab void pit#1
+    06:30 pit correct pit#1 load north 100 40
+    07:00 lab restart
+    """
+  with_tool(() => {
+    lines = lines_of(run_command("run - {calm}", input: input).stdout)
+    expect lines.has("06:20:00 [lab] is down, so a void of pit#1 waits on paper")
+    expect lines.has("pit#1 06:00:00 load north 100 30 load north 100 40 2")
   })
 }
 
@@ -183,9 +243,34 @@ test "input that can't be used exits with 2, and says why" with scenarios {
   })
 }
 
+test "a bad amendment exits with 2, and gives its line" with scenarios {
+  (steps, message) = each(
+    (
+      "07:00 pit load north 1000 200\n06:30 pit void pit#1\n",
+      "line 4: no earlier step issues that ticket",
+    ),
+    (
+      "06:00 pit load north 1000 200\n06:30 pit void pit#1\n07:00 pit correct pit#1 ship north 1000\n",
+      "line 5: a correction can't change a ticket's kind",
+    ),
+    (
+      "06:00 pit load north 1000 200\n06:30 pit correct pit#1 load south 1000 200\n07:00 pit correct pit#1 load north 1000 200 weighed 05:00\n",
+      "line 5: an amendment can't have a `weighed` time",
+    ),
+    (
+      "06:00 pit load north 9223372036854775806 0\n06:30 pit correct pit#1 load north 1 0\n07:00 pit correct pit#1 load north 1 1\n",
+      "line 5: the loads add up to more than 2^63 - 1 kg",
+    ),
+  )
+  with_tool(() => {
+    expect run_command("run -", input: "stations pit\npiles north south\n{steps}")
+      == refusal(message)
+  })
+}
+
 test "a damaged scenario is refused or else runs to its end" (position: u16, new_byte: u8?)
     with scenarios {
-  var input = copy example
+  var input = example_file(each("late-load.txt", "competing.txt")).into_bytes()
   index = Int(position) % input.size
   if new_byte is some(byte) { input[index] = byte } else { input.truncate(index) }
   with_tool(() => {

@@ -4,15 +4,15 @@ import ./history { History }
 import ./ledger { Ledger }
 import ./ore { Ore, no_ore }
 import ./records { Record }
-import ./scenario { Mine, ticket_text, time_text }
+import ./scenario { Mine, movement_words, ticket_text, time_text }
 import ./tally { Tally }
 import ./timeline { movement_text }
 import ./network { Traffic }
 
 pub fn text(mine: Mine, ledger: Ledger, tally: Tally, traffic: Traffic) -> Text {
-  sections = [
-    piles(mine, ledger),
-    revised_shipments(mine, ledger.history, tally),
+  var sections: List<Text> = [piles(mine, ledger), revised_shipments(mine, ledger.history, tally)]
+  if not tally.amendments.is_empty() { sections.push(amended_tickets(mine, ledger.history, tally)) }
+  sections += [
     short_removals(mine, ledger.history),
     efforts(mine, tally),
     messages(traffic),
@@ -51,7 +51,7 @@ fn revised_shipments(mine: Mine, history: History, tally: Tally) -> Text {
   var rows = List<List<Text>>()
   for at, record in history.records {
     ticket = tally.tickets[record.stamp]
-    if record.movement is not :ship(_, _) or ticket.revisions == 0 { continue }
+    if ticket.first_keyed is not :ship(_, _) or ticket.revisions == 0 { continue }
     (was, now) = (ticket.first_estimate, history.cargoes[at])
     figures: List<Text> = [
       change_text(was.rock.with_commas(), now.rock.with_commas()),
@@ -70,6 +70,22 @@ fn revised_shipments(mine: Mine, history: History, tally: Tally) -> Text {
 
 fn change_text(was: Str, now: Str) -> Text {
   if was == now { now } else { "{was} -> {now}" }
+}
+
+fn amended_tickets(mine: Mine, history: History, tally: Tally) -> Text {
+  var rows = List<List<Text>>()
+  for record in history.records {
+    count = tally.amendments.get(record.stamp.name()) else continue
+    rows.push([
+      ticket_text(mine, record.stamp.name()),
+      time_text(record.stamp.time),
+      movement_words(mine, tally.tickets[record.stamp].first_keyed),
+      movement_words(mine, record.movement),
+      count.with_commas(),
+    ])
+  }
+
+  section("Amended tickets", ["ticket", "weighed", "first keyed", "now", "amendments"], 4, rows)
 }
 
 fn short_removals(mine: Mine, history: History) -> Text {

@@ -1,11 +1,11 @@
 // Collects what the summary needs from a simulation's events.
 import ./ore { Ore }
-import ./records { Stamp }
+import ./records { Movement, Stamp, TicketName }
 import ./replay { Replay }
 import ./simulation { Event }
 
 // What its own station first made of a weighing, and how often that station has revised it.
-pub data Ticket { first_estimate: Ore, revisions: Size = 0 }
+pub data Ticket { first_keyed: Movement, first_estimate: Ore, revisions: Size = 0 }
 
 // How much history one station has replayed.
 pub data Effort {
@@ -16,7 +16,12 @@ pub data Effort {
   crashes: Size = 0,
 }
 
-pub type Tally { pub readonly tickets: Map<Stamp, Ticket>, pub readonly efforts: List<Effort> }
+pub type Tally {
+  pub readonly tickets: Map<Stamp, Ticket>,
+  // These are counted apart from the tickets, since one can be amended while it's still on paper.
+  pub readonly amendments: Map<TicketName, Int> = Map(),
+  pub readonly efforts: List<Effort>,
+}
 
 pub fn Tally.new(station_count: Size) -> Tally {
   Tally { tickets: Map(), efforts: List.filled(station_count, Effort {}) }
@@ -25,7 +30,11 @@ pub fn Tally.new(station_count: Size) -> Tally {
 pub fn Tally.note(edit self, event: Event) {
   edit effort = @efforts[event.station]
   match event.happening {
-    :weighed(record, cargo) => @tickets[record.stamp] = Ticket { first_estimate: cargo }
+    :weighed(record, cargo) => @tickets[record.stamp] = Ticket {
+      first_keyed: record.movement,
+      first_estimate: cargo,
+    }
+    :amended(amendment) => @amendments.increment(amendment.ticket)
     :replayed(replay) => {
       effort.add_rewind(replay)
       for revision in replay.revisions {
@@ -38,7 +47,7 @@ pub fn Tally.note(edit self, event: Event) {
       effort.replayed += recovery.replayed()
       effort.from_start += recovery.from_snapshot + recovery.from_journal
     }
-    :amended(_) | :put_on_paper(_) | :disconnected | :reconnected | :shown(_) => {}
+    :put_on_paper(_) | :disconnected | :reconnected | :shown(_) => {}
   }
 }
 
