@@ -1,8 +1,8 @@
 // Makes up a scenario. Piles come in pairs: trucks load a raw pile, loaders move that to its blend
 // pile, and shipments leave from there. Now and then a transfer goes to another pair's blend.
 import random
-import ./ore { Ore }
-import ./records { Movement, Station, Time }
+import ./ore { Kilograms, Ore }
+import ./records { Movement, Station, TicketName, Time }
 import ./scenario { Control, Mine, Scenario, Step }
 
 pub type StationCount = Int where it >= 1
@@ -11,7 +11,15 @@ pub type PileCount = Int where it >= 2
 const minute = 60
 const shift_start = 6 * 60 * minute
 
-pub fn generate(seed: Int, stations: StationCount, piles: PileCount, weighings: Size) -> Scenario {
+pub fn generate(
+  seed: Int,
+  stations: StationCount,
+  piles: PileCount,
+  weighings: Size,
+  amendments: Size = 0,
+) -> Scenario {
+  require amendments == 0 or weighings > 0
+
   // The network draws from the same seed, so this takes a stream of its own.
   var rng = random.stream(seed, 1), steps = List<Step>(), now: Time = shift_start
   var back_at = List.filled(stations, 0), stock = List.filled(piles, 0)
@@ -32,6 +40,11 @@ pub fn generate(seed: Int, stations: StationCount, piles: PileCount, weighings: 
   }
 
   steps.sort_by(step => step.time)
+  if amendments > 0 {
+    steps.extend(amendments_to(edit rng, steps, stations, piles, amendments))
+    steps.sort_by(step => step.time)
+  }
+
   mine = Mine {
     stations: List.filled_by(stations, station => "scale{station + 1}"),
     piles: List.filled_by(
@@ -66,7 +79,7 @@ fn movement(edit rng: random.Rng, edit stock: List<Int>) -> Movement {
     2 * rng.below(stock.size / 2) + 1
   }
 
-  rock = rng.between(20_000, 60_000)
+  rock = weight(edit rng)
   if rng.chance(if stock[blend] >= rock { 0.4 } else { 0.02 }) {
     stock[blend] -= min(rock, stock[blend])
     :ship(blend, rock)
@@ -76,6 +89,59 @@ fn movement(edit rng: random.Rng, edit stock: List<Int>) -> Movement {
     :transfer(raw, blend, rock)
   } else {
     stock[raw] += rock
-    :load(raw, Ore { rock, phosphate: rng.between(rock * 15 / 100, rock * 38 / 100) })
+    :load(raw, truckload(edit rng, rock))
+  }
+}
+
+fn weight(edit rng: random.Rng) -> Kilograms { rng.between(20_000, 60_000) }
+
+fn truckload(edit rng: random.Rng, rock: Kilograms) -> Ore {
+  Ore { rock, phosphate: rng.between(rock * 15 / 100, rock * 38 / 100) }
+}
+
+type Issued { time: Time, ticket: TicketName, movement: Movement }
+
+// `steps` have to be in order, since that's what gives their tickets their numbers.
+fn amendments_to(
+  edit rng: random.Rng,
+  steps: [Step],
+  stations: StationCount,
+  piles: PileCount,
+  count: Size,
+) -> List<Step> {
+  var numbers = List.filled(stations, Size(0)), issued = List<Issued>()
+  for step in steps {
+    :weigh(_, movement) = step.action else continue
+    numbers[step.station] += 1
+    ticket = TicketName { station: step.station, number: numbers[step.station] }
+    issued.push(Issued { time: step.time, ticket, movement })
+  }
+
+  var amendments = List<Step>(), target = issued[0]
+  for at in 0..count {
+    // The second of every four competes with the one before it.
+    if at % 4 != 1 { target = issued[rng.below(issued.size)] }
+    amendments.push(Step {
+      time: target.time + rng.between(0, 240 * minute),
+      station: rng.below(stations),
+      action: :amend(target.ticket, amended(edit rng, target.movement, piles)),
+    })
+  }
+
+  amendments
+}
+
+// Most amendments correct just the weights. Some change a pile too, and some void the ticket.
+fn amended(edit rng: random.Rng, first_keyed: Movement, piles: PileCount) -> Movement {
+  if rng.chance(0.25) { return :void }
+  rock = weight(edit rng)
+
+  // Shifting both of a transfer's piles alike keeps them different.
+  shift = if rng.chance(0.2) { rng.between(1, piles - 1) } else { 0 }
+  match first_keyed {
+    :load(to, _) => :load((to + shift) % piles, truckload(edit rng, rock))
+    :transfer(from, to, _) => :transfer((from + shift) % piles, (to + shift) % piles, rock)
+    :ship(from, _) => :ship((from + shift) % piles, rock)
+    :void => panic("no ticket is issued void")
   }
 }

@@ -32,8 +32,9 @@ data RandomOptions {
   stations: StationCount = 3,  // how many weighing stations there are
   piles: PileCount = 6,        // how many piles there are
   weighings: Size = 100,       // how many loads, transfers and shipments there are
+  amendments: Size = 0,        // how many corrections and voids there are
   print_scenario: Bool,        // print the scenario as a file for `run`, and don't simulate it
-}
+} where amendments == 0 or weighings > 0, "--amendments needs at least one weighing"
 
 Options is cli.Cli { quiet as "-q --quiet", command as "COMMAND" }
 
@@ -100,7 +101,9 @@ fn main() -> u8 {
       simulate(scenario, options)
     }
     :random(wanted) => {
-      scenario = generator.generate(options.seed, wanted.stations, wanted.piles, wanted.weighings)
+      scenario = generator.generate(
+        options.seed, wanted.stations, wanted.piles, wanted.weighings, wanted.amendments,
+      )
       if not wanted.print_scenario { return simulate(scenario, options) }
       for line in scenario.lines() { Console.print(line) }
       0

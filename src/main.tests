@@ -207,12 +207,23 @@ test "the heaviest weights are moved and printed exactly" with scenarios {
 
 test "a random run passes its audit, and its printed scenario repeats it" (seed: Int)
     with scenarios {
+  command = "random --weighings 40 --seed {seed}{each("", " --amendments 15")}"
   with_tool(() => {
-    direct = run_command("random --weighings 40 --seed {seed}")
-    scenario = run_command("random --weighings 40 --seed {seed} --print-scenario").stdout
+    direct = run_command(command)
+    expect direct.stdout.contains("Amended tickets") == command.contains("--amendments")
+    scenario = run_command("{command} --print-scenario").stdout
     expect direct.exit_code == 0
     expect direct.stdout.ends_with("Every station matches a replay of 40 records from the start.\n")
     expect run_command("run - --seed {seed}", input: scenario) == direct
+  })
+}
+
+test "random refuses amendments if there are no weighings" with scenarios {
+  with_tool(() => {
+    expect run_command("random --weighings 0 --amendments 0").exit_code == 0
+    outcome = run_command("random --weighings 0 --amendments 1")
+    expect (outcome.exit_code, outcome.stdout) == (2, "")
+    expect outcome.stderr.contains("--amendments needs at least one weighing")
   })
 }
 
