@@ -1,8 +1,9 @@
 // These tests run the real main on a simulated machine.
 import system { FakeLog }
 import server/scenarios { CommandResult, run_command, start_command }
-import ./helpers { Sketch, Small, small_mine }
+import ./helpers { AmendmentSketch, Sketch, Small, small_mine, with_amendments }
 import ./model_output
+import ./scenario { Step }
 
 const example: [u8] = embed "../examples/late-load.txt"
 const example_output: [u8] = embed "../examples/late-load.out"
@@ -144,13 +145,23 @@ test "an amendment on paper ranks by its step's time, and not by the restart's" 
 }
 
 type Weighings = List<(Sketch, Small)> where it.size <= 40
+type Amendments = List<AmendmentSketch> where it.size <= 20
 
-test "every estimate, revision and table of ore is printed as the model says" (weighings: Weighings)
-    with scenarios {
-  // A scenario file can't have a transfer from a pile to itself.
-  steps = weighings
-    .filter(((sketch, _)) => sketch.kind != :transfer or sketch.from != sketch.to)
-    .map(((sketch, wait)) => sketch.step(wait))
+// A scenario file can't have a transfer from a pile to itself.
+fn can_be_written(step: Step) -> Bool {
+  not (step.action is :weigh(_, :transfer(from, to, _)) | :amend(_, :transfer(from, to, _))
+    and from == to)
+}
+
+test "every estimate, revision and table of ore is printed as the model says" (
+  weighings: Weighings,
+  amendments: Amendments,
+) with scenarios {
+  var steps = weighings.map(((sketch, wait)) => sketch.step(wait)).filter(can_be_written)
+  if each(false, true) {
+    steps = with_amendments(steps, amendments).filter(can_be_written)
+  }
+
   scenario = Scenario { mine: small_mine, steps }
   expected = model_output.on_a_calm_network(scenario)
   with_tool(() => {
@@ -161,8 +172,10 @@ test "every estimate, revision and table of ore is printed as the model says" (w
     expect sections[0].filter(line => not line.contains("late record")) == expected.timeline
     expect sections[1] == expected.piles
     expect sections[2] == expected.revised_shipments
-    expect sections[3] == expected.short_removals
-    expect sections[6] == expected.balance
+    extra = if expected.amended_tickets.is_empty() { 0 } else { 1 }
+    if extra == 1 { expect sections[3] == expected.amended_tickets }
+    expect sections[3 + extra] == expected.short_removals
+    expect sections[6 + extra] == expected.balance
   })
 }
 

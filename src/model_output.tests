@@ -1,44 +1,59 @@
-// What the command should print about ore, if each weighing reaches every station before the next
-// one is made. It replays everything after each weighing, and calls none of the program's
-// functions.
-import ./model { Model, replay_everything, tickets_for }
+// What the command should print about ore, if each weighing or amendment reaches every station
+// before the next one is made. It replays everything after each step, and calls none of the
+// program's functions.
+import ./model { Model, amended_tickets_for, amendments_to, replay_everything, tickets_for }
 import ./ore { Ore }
-import ./records { Record, Stamp }
-import ./scenario { Mine, Scenario }
+import ./records { Movement, Record, Stamp }
+import ./scenario { Mine, Scenario, Step }
 
 // The timeline leaves out the lines that count replayed records. Columns are one space apart.
 pub data Output {
   timeline: List<Text>,
   piles: List<Text>,
   revised_shipments: List<Text>,
+  amended_tickets: List<Text>,  // This is empty if the table is left out.
   short_removals: List<Text>,
   balance: List<Text>,
 }
 
-// Every figure that each ticket has had, from its first estimate on.
-type Estimates = Map<Stamp, List<Ore>>
+// A ticket's cargo, and its figures as they're printed, with any shortfall.
+data Estimate { ore: Ore, text: Text }
 
-// All of the scenario's steps have to be weighings.
+// Every figure that each ticket has had, from its first estimate on.
+type Estimates = Map<Stamp, List<Estimate>>
+
+// All of the scenario's steps have to be weighings or amendments.
 pub fn on_a_calm_network(scenario: Scenario) -> Output {
   mine = scenario.mine
-  times = scenario.steps.map(step => step.time).sorted()
-  tickets = tickets_for(scenario.steps)
+  steps = scenario.steps.sorted_by(step => step.time)
   var estimates = Estimates(), timeline = List<Text>()
-  for index, newest in tickets {
-    model = replay_everything(tickets[..=index], mine.piles.size)
+  for index, step in steps {
+    if step.action is :amend(amended, movement) {
+      target = "{mine.stations[amended.station]}#{amended.number}"
+      said = if movement == :void {
+        "voids {target}"
+      } else {
+        "corrects {target} to {as_keyed(mine, movement)}"
+      }
+
+      timeline.push("{clock(step.time)} [{mine.stations[step.station]}] {said}")
+    }
+
+    model = replay_everything(amended_tickets_for(steps[..=index]), mine.piles.size)
     var revisions = List<(Int, Text)>()
     for at, record in model.records {
-      (station, now) = (record.stamp.station, model.cargoes[at])
-      start = "{clock(times[index])} [{mine.stations[station]}]"
+      station = record.stamp.station
+      now = Estimate { ore: model.cargoes[at], text: cargo(record, model.cargoes[at]) }
+      start = "{clock(step.time)} [{mine.stations[station]}]"
       edit figures = estimates.get_or_insert(record.stamp, [])
       if figures.last() is some(was) {
         if was == now { continue }
 
-        // The station that weighed is the first to know, and then the others hear in order.
-        turn = if station == newest.stamp.station { -1 } else { station }
+        // The station that took the step is the first to know, and then the others hear in order.
+        turn = if station == step.station { -1 } else { station }
         revisions.push((turn, "{start} {revision(mine, record, was, now)}"))
       } else {
-        timeline.push("{start} {name(mine, record)} {words(mine, record)}: {cargo(record, now)}")
+        timeline.push("{start} {name(mine, record)} {words(mine, record)}: {now.text}")
       }
 
       figures.push(now)
@@ -47,12 +62,13 @@ pub fn on_a_calm_network(scenario: Scenario) -> Output {
     timeline.extend(revisions.sorted_by(((turn, _)) => turn).map(((_, line)) => line))
   }
 
-  final = replay_everything(tickets, mine.piles.size)
+  final = replay_everything(amended_tickets_for(steps), mine.piles.size)
   piles = List.filled_by(mine.piles.size, pile => total(mine.piles[pile], [final.piles[pile]]))
   Output {
     timeline,
     piles: section("Piles", "pile rock kg phosphate kg grade", piles),
-    revised_shipments: revised_shipments(mine, final, estimates),
+    revised_shipments: revised_shipments(mine, final, tickets_for(steps), estimates),
+    amended_tickets: amended_tickets(mine, steps),
     short_removals: short_removals(mine, final),
     balance: balance(final),
   }
@@ -75,6 +91,15 @@ fn words(mine: Mine, record: Record) -> Text {
   }
 }
 
+fn as_keyed(mine: Mine, movement: Movement) -> Text {
+  match movement {
+    :load(to, ore) => "load {mine.piles[to]} {ore.rock} {ore.phosphate}"
+    :transfer(from, to, rock) => "transfer {mine.piles[from]} {mine.piles[to]} {rock}"
+    :ship(from, rock) => "ship {mine.piles[from]} {rock}"
+    :void => "void"
+  }
+}
+
 fn grade(ore: Ore) -> Text {
   if ore.rock == 0 { return "n/a" }
   hundredths = (20_000 * ore.phosphate + ore.rock) / (2 * ore.rock)
@@ -82,6 +107,7 @@ fn grade(ore: Ore) -> Text {
 }
 
 fn cargo(record: Record, ore: Ore) -> Text {
+  if record.movement == :void { return "void" }
   var text: Text = if ore.rock == 0 {
     "nothing"
   } else {
@@ -95,14 +121,14 @@ fn cargo(record: Record, ore: Ore) -> Text {
   text
 }
 
-fn revision(mine: Mine, record: Record, was: Ore, now: Ore) -> Text {
-  change = if now.phosphate < was.phosphate {
-    "-{(was.phosphate - now.phosphate).with_commas()}"
+fn revision(mine: Mine, record: Record, was: Estimate, now: Estimate) -> Text {
+  change = if now.ore.phosphate < was.ore.phosphate {
+    "-{(was.ore.phosphate - now.ore.phosphate).with_commas()}"
   } else {
-    "+{(now.phosphate - was.phosphate).with_commas()}"
+    "+{(now.ore.phosphate - was.ore.phosphate).with_commas()}"
   }
 
-  "revises {name(mine, record)} from {cargo(record, was)} to {cargo(record, now)}, {change} kg phosphate"
+  "revises {name(mine, record)} from {was.text} to {now.text}, {change} kg phosphate"
 }
 
 fn section(title: Str, headings: Str, rows: [Text]) -> List<Text> {
@@ -119,12 +145,19 @@ fn cells(ore: Ore) -> List<Text> {
   [ore.rock.with_commas(), ore.phosphate.with_commas(), grade(ore)]
 }
 
-fn revised_shipments(mine: Mine, model: Model, estimates: Estimates) -> List<Text> {
+fn revised_shipments(
+  mine: Mine,
+  model: Model,
+  first_keyed: [Record],
+  estimates: Estimates,
+) -> List<Text> {
   var rows = List<Text>()
   for record in model.records {
     figures = estimates[record.stamp]
-    if record.movement is :ship(_, _) and figures is [first, .., final] {
-      (was, now) = (cells(first), cells(final))
+    is_shipment =
+      first_keyed.any(keyed => keyed.stamp == record.stamp and keyed.movement is :ship(_, _))
+    if is_shipment and figures is [first, .., final] {
+      (was, now) = (cells(first.ore), cells(final.ore))
       changes = List.filled_by(3, at => [was[at], now[at]].join(" -> "))
       shown = List.filled_by(3, at => if was[at] == now[at] { now[at] } else { changes[at] })
       rows.push("{ticket(mine, record)} {shown.join(" ")} {figures.size - 1}")
@@ -132,6 +165,19 @@ fn revised_shipments(mine: Mine, model: Model, estimates: Estimates) -> List<Tex
   }
 
   section("Revised shipments", "ticket weighed movement rock kg phosphate kg grade revisions", rows)
+}
+
+fn amended_tickets(mine: Mine, steps: [Step]) -> List<Text> {
+  var rows = List<Text>()
+  for record in replay_everything(tickets_for(steps), mine.piles.size).records {
+    amendments = amendments_to(record, steps)
+    now = amendments.last() else continue
+    readings = "{as_keyed(mine, record.movement)} {as_keyed(mine, now)}"
+    rows.push("{name(mine, record)} {clock(record.stamp.time)} {readings} {amendments.size}")
+  }
+
+  if rows.is_empty() { return [] }
+  section("Amended tickets", "ticket weighed first keyed now amendments", rows)
 }
 
 fn short_removals(mine: Mine, model: Model) -> List<Text> {

@@ -12,26 +12,43 @@ def stockpile(*arguments, input=None):
     return subprocess.run(command, input=input, stdout=subprocess.PIPE, text=True, check=True).stdout
 
 
+def clock(time):
+    return [int(part) for part in time.split(":")]
+
+
+# Returns each ticket with all its readings, from the one first keyed to the one that stands.
 def weighings_in_order(scenario):
     lines = [line.split() for line in scenario.splitlines()]
     stations = lines[0][1:]
     tickets = collections.Counter()
-    weighings = []
+    weighings, amendments = [], collections.defaultdict(list)
     for time, station, *words in lines[2:]:
         if len(words) == 1:
+            continue
+        if words[0] in ("correct", "void"):
+            rank = (clock(time), stations.index(station), len(amendments[words[1]]))
+            amendments[words[1]].append((rank, words[2:] or ["void"]))
             continue
         if words[-2] == "weighed":
             time, words = words[-1], words[:-2]
         tickets[station] += 1
-        stamp = ([int(part) for part in time.split(":")], stations.index(station), tickets[station])
+        stamp = (clock(time), stations.index(station), tickets[station])
         weighings.append((stamp, f"{station}#{tickets[station]}", words))
-    return sorted(weighings)
+    return {
+        ticket: [words] + [reading for _, reading in sorted(amendments[ticket])]
+        for _, ticket, words in sorted(weighings)
+    }
 
 
-def replay(scenario):
+def replay(scenario, tickets):
     piles = {name: (0, 0) for name in scenario.splitlines()[1].split()[1:]}
     cargoes, shipments, shortfalls = {}, {}, {}
-    for _, ticket, (kind, pile, *rest) in weighings_in_order(scenario):
+    for ticket, readings in tickets.items():
+        if readings[-1] == ["void"]:
+            if readings[0][0] == "ship":
+                shipments[ticket] = (0, 0)
+            continue
+        kind, pile, *rest = readings[-1]
         if kind == "load":
             rock, phosphate = map(int, rest)
         else:
@@ -89,28 +106,42 @@ def numbers(cells, side=-1):
     return tuple(int(cell.split(" -> ")[side].replace(",", "")) for cell in cells)
 
 
-scenario = stockpile("random", "--weighings", "100000", "--stations", "4", "--print-scenario")
-output = stockpile("run", "-", "--loss", "30", input=scenario)
-piles, cargoes, shipments, shortfalls = replay(scenario)
+def check(*options):
+    scenario = stockpile("random", "--weighings", "100000", "--stations", "4", "--print-scenario", *options)
+    output = stockpile("run", "-", "--loss", "30", input=scenario)
+    tickets = weighings_in_order(scenario)
+    piles, cargoes, shipments, shortfalls = replay(scenario, tickets)
 
-assert {name: numbers(row[:2]) for name, row in table(output, "Piles").items()} == piles
-assert {name: numbers(row[3:])[0] for name, row in table(output, "Removals").items()} == shortfalls
+    assert {name: numbers(row[:2]) for name, row in table(output, "Piles").items()} == piles
+    assert {name: numbers(row[3:])[0] for name, row in table(output, "Removals").items()} == shortfalls
 
-said, changes = follow_timeline(output)
-assert said == {ticket: cargo_text(*ore, shortfalls.get(ticket)) for ticket, ore in cargoes.items()}
+    said, changes = follow_timeline(output)
+    moved = {ticket: cargo_text(*ore, shortfalls.get(ticket)) for ticket, ore in cargoes.items()}
+    assert said == dict.fromkeys(tickets, "void") | moved
 
-revised = table(output, "Revised shipments")
-assert revised.keys() == changes.keys() & shipments.keys()
-for ticket, row in revised.items():
-    assert numbers(row[2:4]) == shipments[ticket], ticket
-    assert numbers(row[3:4], side=0)[0] + sum(changes[ticket]) == shipments[ticket][1], ticket
-    assert numbers(row[5:]) == (len(changes[ticket]),), ticket
+    if "--amendments" in options:
+        assert [(ticket, row[1:]) for ticket, row in table(output, "Amended tickets").items()] == [
+            (ticket, [" ".join(first), " ".join(later[-1]), f"{len(later):,}"])
+            for ticket, (first, *later) in tickets.items()
+            if later
+        ]
 
-loaded, shipped, in_piles = (numbers(row[:2]) for row in table(output, "Balance").values())
-assert shipped == tuple(map(sum, zip(*shipments.values())))
-assert in_piles == tuple(map(sum, zip(*piles.values())))
-assert loaded == tuple(map(sum, zip(shipped, in_piles)))
+    revised = table(output, "Revised shipments")
+    assert revised.keys() == changes.keys() & shipments.keys()
+    for ticket, row in revised.items():
+        assert numbers(row[2:4]) == shipments[ticket], ticket
+        assert numbers(row[3:4], side=0)[0] + sum(changes[ticket]) == shipments[ticket][1], ticket
+        assert numbers(row[5:]) == (len(changes[ticket]),), ticket
 
-for station, row in table(output, "History replayed").items():
-    replayed, from_start = numbers(row[3:])
-    assert 0 < replayed < from_start / 50, station
+    loaded, shipped, in_piles = (numbers(row[:2]) for row in table(output, "Balance").values())
+    assert shipped == tuple(map(sum, zip(*shipments.values())))
+    assert in_piles == tuple(map(sum, zip(*piles.values())))
+    assert loaded == tuple(map(sum, zip(shipped, in_piles)))
+
+    for station, row in table(output, "History replayed").items():
+        replayed, from_start = numbers(row[3:])
+        assert 0 < replayed < from_start / 50, station
+
+
+check()
+check("--amendments", "20000")
