@@ -86,6 +86,7 @@ pub fn History.save_checkpoint(edit self, take yard: Frozen<Yard>) {
 }
 
 pub fn History.cargo_of(self, record: Record) -> Ore? {
+  if @records.last() == record { return @cargoes.last() }
   at = @records.partition_point(other => other.stamp < record.stamp)
   if @records.get(at) == record { @cargoes[at] } else { none }
 }

@@ -6,7 +6,13 @@ import ./records { Record, TicketName }
 // How many entries a journal has from each series.
 pub type Counts = List<Size>
 
-pub type Journal { by_series: List<List<Entry>>, standing: Map<TicketName, Amendment> = Map() }
+pub type Journal {
+  by_series: List<List<Entry>>,
+  sizes: Counts,  // Every poll reads all of these, which is faster if they're side by side.
+  standing: Map<TicketName, Amendment> = Map(),
+}
+  claim @sizes.size == @by_series.size
+  claim every series, held in @by_series { @sizes[series] == held.size }
   claim every series, held in @by_series {
     every at, entry in held { entry.series() == series and entry.number() == at + 1 }
   }
@@ -96,7 +102,11 @@ pub fn Journal.new(station_count: Size) -> Journal {
   claim result.station_count() == station_count
   claim every entry: Entry { not result.has(entry) }
 
-  Journal { by_series: List.filled(series_per_station * station_count, List<Entry>()) }
+  series_count = series_per_station * station_count
+  Journal {
+    by_series: List.filled(series_count, List<Entry>()),
+    sizes: List.filled(series_count, Size(0)),
+  }
 }
 
 pub fn Journal.station_count(self) -> Size { @by_series.size / series_per_station }
@@ -108,7 +118,7 @@ pub fn Journal.counts(self) -> Counts {
   claim every entry: Entry { not @has(entry) or covers(result, entry) }
   claim every series, count in result { count == @count_from(series) }
 
-  @by_series.map(held => held.size)
+  @sizes
 }
 
 // Returns the entries that were accepted.
@@ -168,6 +178,7 @@ fn Journal.accept(edit self, entry: Entry) -> Bool {
   edit held = @by_series[entry.series()]
   if entry.number() != held.size + 1 { return false }
   held.push(entry)
+  @sizes[entry.series()] = held.size
   if entry is :amendment(amendment) {
     edit highest = @standing.get_or_insert(amendment.ticket, amendment)
     if highest.rank < amendment.rank { highest = amendment }
@@ -180,13 +191,29 @@ fn Journal.accept(edit self, entry: Entry) -> Bool {
 pub fn Journal.reading(self, ticket: TicketName) -> Record? {
   tickets = try @by_series.get(ticket_series(ticket.station))
   :weighing(record) = try tickets.get(ticket.number - 1) else return none
-  amendment = @standing.get(ticket) else return record
+  @as_amended(record)
+}
+
+fn Journal.as_amended(self, record: Record) -> Record {
+  if @standing.is_empty() { return record }  // This saves hashing the name.
+  amendment = @standing.get(record.stamp.name()) else return record
   Record { ..record, movement: amendment.movement }
 }
 
-// Returns the tickets that these entries issue or amend, as they now read.
+// Returns the tickets that these of its entries issue or amend, as they now read.
 pub fn Journal.readings(self, entries: [Entry]) -> List<Record> {
-  entries.filter_map(entry => @reading(entry.ticket()))
+  var records = List<Record>()
+  records.reserve(entries.size)
+  for entry in entries {
+    match entry {
+      :weighing(record) => records.push(@as_amended(record))
+      :amendment(amendment) => if @reading(amendment.ticket) is some(record) {
+        records.push(record)
+      }
+    }
+  }
+
+  records
 }
 
 // Returns the entries that a journal with these counts lacks, in an order that it will accept.
@@ -204,7 +231,7 @@ pub fn Journal.beyond(self, counts: [Size]) -> List<Entry> {
         == if entry.series() < series and @has(entry) and not covers(counts, entry) { 1 } else { 0 }
     }
 
-    if counts[series] < held.size { lacking.extend(held[counts[series]..]) }
+    if counts[series] < @sizes[series] { lacking.extend(held[counts[series]..]) }
   }
 
   lacking

@@ -24,9 +24,11 @@ pub spec fn are_consistent(records: [Record]) -> Bool {
 
 // Takes in records, in any order. One with the stamp of a known record replaces it, and repeats are
 // passed over. Returns what had to be replayed, or none if all that's new comes after what's known.
-pub fn Ledger.merge(edit self, arrivals: [Record]) -> Replay? {
+pub fn Ledger.merge(edit self, take arrivals: List<Record>) -> Replay? {
   // No record is lost, or changed unless an arrival replaces it. A history has none twice.
-  claim if are_consistent(arrivals) { is_merged(@history.records, old @history.records, arrivals) }
+  claim if are_consistent(old arrivals) {
+    is_merged(@history.records, old @history.records, old arrivals)
+  }
 
   // Every figure that changes is reported, with what it was and what it is now.
   claim reports_changes(result?.revisions else [], old @history, @history)
@@ -36,7 +38,7 @@ pub fn Ledger.merge(edit self, arrivals: [Record]) -> Replay? {
   claim if result is some(done) {
     known = old @history.records
     done.rewound_only_for(
-      arrivals.filter(
+      (old arrivals).filter(
         arrival => not known.has(arrival) and known.any(other => arrival.stamp <= other.stamp)
       ),
       known,
@@ -63,11 +65,11 @@ pub fn Ledger.merge(edit self, arrivals: [Record]) -> Replay? {
 
 // Returns the arrivals that the ledger doesn't have as they read, in order and once for each
 // ticket.
-fn Ledger.news_in(self, arrivals: [Record]) -> List<Record> {
-  var news = arrivals.filter(record => not @is_late(record) or @history.cargo_of(record) is none)
-  news.sort_by(record => record.stamp)
-  news.dedup_by(record => record.stamp)
-  news
+fn Ledger.news_in(self, take arrivals: List<Record>) -> List<Record> {
+  arrivals.retain(record => not @is_late(record) or @history.cargo_of(record) is none)
+  arrivals.sort_by(record => record.stamp)
+  arrivals.dedup_by(record => record.stamp)
+  arrivals
 }
 
 fn Ledger.is_late(self, record: Record) -> Bool {

@@ -218,9 +218,10 @@ fn Node.message(self, to: Station, take body: Body) -> Message {
 }
 
 fn Node.peers(self) -> List<Station> {
-  List
-    .filled_by(@disk.journal.station_count(), station => Station(station))
-    .filter(station => station != @disk.station)
+  List.filled_by(
+    @disk.journal.station_count() - 1,
+    at => Station(if at < @disk.station { at } else { at + 1 }),
+  )
 }
 
 fn Node.learn(edit self, entries: [Entry]) -> Replay? {
