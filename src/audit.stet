@@ -2,6 +2,7 @@
 // replay of the amended tickets from the start.
 import ./entries { Amendment, Entry, Rank }
 import ./ledger { Ledger }
+import ./node { Node }
 import ./records { Movement, Record, Stamp, Station, TicketName }
 import ./scenario { Mine, Scenario }
 import ./simulation { Simulation }
@@ -35,6 +36,19 @@ pub fn amendments_of(scenario: Scenario) -> List<Amendment> {
   amendments
 }
 
+spec fn times_listed(entry: Entry, weighings: [Record], amendments: [Amendment]) -> Int {
+  match entry {
+    :weighing(record) => weighings.count_of(record)
+    :amendment(amendment) => amendments.count_of(amendment)
+  }
+}
+
+spec fn has_just(node: Node, weighings: [Record], amendments: [Amendment]) -> Bool {
+  every entry: Entry {
+    times_listed(entry, weighings, amendments) == if node.has(entry) { 1 } else { 0 }
+  }
+}
+
 // Returns the stations that are down, that lack an entry or have another, or whose figures differ.
 pub fn disagreeing_stations(
   mine: Mine,
@@ -46,12 +60,7 @@ pub fn disagreeing_stations(
   // claims then say that its figures are those of a full replay of the amended tickets.
   claim every station in 0..mine.stations.size {
     result.has(station)
-      or (simulation.node(station) is some(node) and every entry: Entry {
-        (if node.has(entry) { 1 } else { 0 }) == match entry {
-          :weighing(record) => weighings.count_of(record)
-          :amendment(amendment) => amendments.count_of(amendment)
-        }
-      })
+      or (simulation.node(station) is some(node) and has_just(node, weighings, amendments))
   }
 
   // Nothing is late for an empty ledger, so this uses no checkpoint and no partial replay.
@@ -71,6 +80,10 @@ pub fn disagreeing_stations(
 }
 
 fn in_journal_order(weighings: [Record], amendments: [Amendment]) -> List<Entry> {
+  claim every entry: Entry {
+    result.count_of(entry) == times_listed(entry, weighings, amendments)
+  }
+
   var entries = weighings.map(record => Entry.weighing(record))
     + amendments.map(amendment => Entry.amendment(amendment))
   entries.sort_by(entry => (entry.series(), entry.number()))

@@ -42,3 +42,8 @@ pub fn Entry.ticket(self) -> TicketName {
     :amendment(amendment) => amendment.ticket
   }
 }
+
+// Whether any of these entries issues or amends this ticket.
+pub spec fn mentions(entries: [Entry], ticket: TicketName) -> Bool {
+  any entry in entries { entry.ticket() == ticket }
+}

@@ -86,6 +86,8 @@ pub fn History.save_checkpoint(edit self, take yard: Frozen<Yard>) {
 }
 
 pub fn History.cargo_of(self, record: Record) -> Ore? {
+  claim (result is none) == not @records.has(record)
+
   if @records.last() == record { return @cargoes.last() }
   at = @records.partition_point(other => other.stamp < record.stamp)
   if @records.get(at) == record { @cargoes[at] } else { none }

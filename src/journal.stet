@@ -1,6 +1,6 @@
 // Every weighing and amendment that a node has accepted. It holds each series of entries from 1 up
 // with no gaps, so one count for each series says exactly what it has.
-import ./entries { Amendment, Entry, series_per_station, ticket_series }
+import ./entries { Amendment, Entry, mentions, series_per_station, ticket_series }
 import ./records { Record, TicketName }
 
 // How many entries a journal has from each series.
@@ -11,6 +11,7 @@ pub type Journal {
   sizes: Counts,  // Every poll reads all of these, which is faster if they're side by side.
   standing: Map<TicketName, Amendment> = Map(),
 }
+  claim @by_series.size % series_per_station == 0
   claim @sizes.size == @by_series.size
   claim every series, held in @by_series { @sizes[series] == held.size }
   claim every series, held in @by_series {
@@ -125,6 +126,7 @@ pub fn Journal.counts(self) -> Counts {
 pub fn Journal.accept_all(edit self, entries: [Entry]) -> List<Entry> {
   claim @grew_from(old self, result)
   claim @took_in(old self, entries)
+  claim @reads_like(old self, result)
 
   var accepted = List<Entry>()
   for entry in entries {
@@ -145,6 +147,14 @@ pub spec fn Journal.grew_from(self, earlier: Journal, added: [Entry]) -> Bool {
         @has_reached(counts) and added.all(entry => not covers(counts, entry))
       }
     }
+}
+
+// Whether each ticket keeps its place in history, and reads as it did unless `added` mentions it.
+pub spec fn Journal.reads_like(self, earlier: Journal, added: [Entry]) -> Bool {
+  every ticket: TicketName {
+    (mentions(added, ticket) or @reading(ticket) == earlier.reading(ticket))
+      and if earlier.reading(ticket) is some(was) { @reading(ticket)?.stamp == was.stamp }
+  }
 }
 
 // Whether the journal gained nothing but offered entries, and has all of their numbers unless one
@@ -175,6 +185,11 @@ fn Journal.accept(edit self, entry: Entry) -> Bool {
     @has(other) == ((old self).has(other) or (result and other == entry))
   }
 
+  claim every ticket: TicketName {
+    ((result and ticket == entry.ticket()) or @reading(ticket) == (old self).reading(ticket))
+      and if (old self).reading(ticket) is some(was) { @reading(ticket)?.stamp == was.stamp }
+  }
+
   edit held = @by_series[entry.series()]
   if entry.number() != held.size + 1 { return false }
   held.push(entry)
@@ -189,6 +204,8 @@ fn Journal.accept(edit self, entry: Entry) -> Bool {
 
 // Returns a ticket as its standing amendment has it, or none if the ticket hasn't arrived.
 pub fn Journal.reading(self, ticket: TicketName) -> Record? {
+  claim if result is some(found) { found.stamp.name() == ticket }
+
   tickets = try @by_series.get(ticket_series(ticket.station))
   :weighing(record) = try tickets.get(ticket.number - 1) else return none
   @as_amended(record)
@@ -202,9 +219,18 @@ fn Journal.as_amended(self, record: Record) -> Record {
 
 // Returns the tickets that these of its entries issue or amend, as they now read.
 pub fn Journal.readings(self, entries: [Entry]) -> List<Record> {
+  proved require every entry in entries { @has(entry) }
+  claim every record: Record {
+    result.has(record) == (@reads(record) and mentions(entries, record.stamp.name()))
+  }
+
   var records = List<Record>()
   records.reserve(entries.size)
-  for entry in entries {
+  for at, entry in entries {
+    invariant every record: Record {
+      records.has(record) == (@reads(record) and mentions(entries[..at], record.stamp.name()))
+    }
+
     match entry {
       :weighing(record) => records.push(@as_amended(record))
       :amendment(amendment) => if @reading(amendment.ticket) is some(record) {
@@ -235,4 +261,26 @@ pub fn Journal.beyond(self, counts: [Size]) -> List<Entry> {
   }
 
   lacking
+}
+
+// How a ticket reads depends only on which entries a journal has, and not on their order of
+// arrival.
+pub proof fn same_entries_read_alike(a: Journal, b: Journal, ticket: TicketName) {
+  require every entry: Entry { a.has(entry) == b.has(entry) }
+  claim a.reading(ticket) == b.reading(ticket)
+
+  reads_in_both(a, b, ticket)
+  reads_in_both(b, a, ticket)
+}
+
+proof fn reads_in_both(a: Journal, b: Journal, ticket: TicketName) {
+  require every entry: Entry { a.has(entry) == b.has(entry) }
+  claim a.reading(ticket) is none or a.reading(ticket) == b.reading(ticket)
+
+  if a.standing.get(ticket) is some(highest) { prove b.has(:amendment(highest)) }
+  if b.standing.get(ticket) is some(highest) { prove a.has(:amendment(highest)) }
+  prove a.standing.get(ticket) == b.standing.get(ticket)
+  if a.reading(ticket) is not none {
+    prove b.has(a.by_series[ticket_series(ticket.station)][ticket.number - 1])
+  }
 }

@@ -1,7 +1,7 @@
 // One node's figures for every pile and movement, worked out from the records that it has.
 import ./history { History, Interval }
 import ./ore { Ore }
-import ./records { Pile, Record, is_merged }
+import ./records { Pile, Record, is_in_order, is_merged }
 import ./replay { Replay, reports_changes }
 import ./yard { Yard }
 
@@ -66,6 +66,15 @@ pub fn Ledger.merge(edit self, take arrivals: List<Record>) -> Replay? {
 // Returns the arrivals that the ledger doesn't have as they read, in order and once for each
 // ticket.
 fn Ledger.news_in(self, take arrivals: List<Record>) -> List<Record> {
+  claim is_in_order(result)
+  claim every record in result {
+    (old arrivals).has(record) and not @history.records.has(record)
+  }
+
+  claim if are_consistent(old arrivals) {
+    every record in old arrivals { result.has(record) or @history.records.has(record) }
+  }
+
   arrivals.retain(record => not @is_late(record) or @history.cargo_of(record) is none)
   arrivals.sort_by(record => record.stamp)
   arrivals.dedup_by(record => record.stamp)
@@ -91,10 +100,13 @@ fn Ledger.append(edit self, record: Record) {
 // Two ledgers that have the same records show the same figures, however the records arrived and
 // wherever the checkpoints fell.
 pub proof fn same_records_give_same_figures(a: Ledger, b: Ledger) {
-  require is_permutation(a.history.records, b.history.records)
+  require every record: Record {
+    a.history.records.has(record) == b.history.records.has(record)
+  }
+
   claim a.history.records == b.history.records
   claim a.history.cargoes == b.history.cargoes
   claim every pile: Pile { a.yard.contents(pile) == b.yard.contents(pile) }
 
-  permutation_sorted(a.history.records, b.history.records, (one, other) => one.stamp < other.stamp)
+  same_members_sorted(a.history.records, b.history.records, (one, other) => one.stamp < other.stamp)
 }

@@ -1,7 +1,7 @@
 // The rules that each station's node follows. A node sends each of its weighings and amendments to
 // every peer once, and makes up for whatever is lost by asking its peers, in turn, for the entries
 // that it lacks.
-import ./entries { Amendment, Entry, Rank, amendment_series, ticket_series }
+import ./entries { Amendment, Entry, Rank, amendment_series, mentions, ticket_series }
 import ./history { Interval }
 import ./journal { Counts, Journal, covers, resumes_from }
 import ./ledger { Ledger }
@@ -108,7 +108,7 @@ pub fn Disk.restart(take self) -> (Node, Recovery) {
 
   var ledger = @snapshot
   unsaved = @journal.beyond(@snapshot_counts)
-  replay = ledger.merge(@journal.readings(unsaved))
+  replay = catch_up(edit ledger, @journal, unsaved)
   from_journal = unsaved.count(entry => entry is :weighing(_))
   recovery = Recovery { from_snapshot: @snapshot.size(), from_journal, replay }
   (Node { disk: self, ledger }, recovery)
@@ -156,6 +156,13 @@ pub fn Node.amend(
   // The amendment is always accepted, as a new one, and nothing else is added.
   claim @gained_only(old self, :amendment(result.0))
   claim @tells_every_peer(result.1.messages, :amendment(result.0))
+
+  // It's numbered after the station's earlier ones, so it outranks those of the same second.
+  claim every earlier: Amendment {
+    if (old self).has(:amendment(earlier)) and earlier.rank.station == @disk.station {
+      earlier.rank.number < result.0.rank.number
+    }
+  }
 
   number = @disk.journal.next_number(amendment_series(@disk.station))
   amendment = Amendment { rank: Rank { time, station: @disk.station, number }, ticket, movement }
@@ -218,10 +225,9 @@ fn Node.message(self, to: Station, take body: Body) -> Message {
 }
 
 fn Node.peers(self) -> List<Station> {
-  List.filled_by(
-    @disk.journal.station_count() - 1,
-    at => Station(if at < @disk.station { at } else { at + 1 }),
-  )
+  var peers = List.filled_by(@disk.journal.station_count(), station => Station(station))
+  peers.retain(station => station != @disk.station)
+  peers
 }
 
 fn Node.learn(edit self, entries: [Entry]) -> Replay? {
@@ -230,13 +236,32 @@ fn Node.learn(edit self, entries: [Entry]) -> Replay? {
   claim if entries is [entry] and (old @disk.journal).awaits(entry) { @has(entry) }
 
   accepted = @disk.journal.accept_all(entries)
-  replay = @ledger.merge(@disk.journal.readings(accepted))
+  replay = catch_up(edit @ledger, @disk.journal, accepted)
   if is_snapshot_due(@disk.snapshot.size(), @ledger.size()) {
     @disk.snapshot = @ledger
     @disk.snapshot_counts = @disk.journal.counts()
   }
 
   replay
+}
+
+// Brings a ledger up to date with the journal, given the entries that it has yet to take in.
+fn catch_up(edit ledger: Ledger, journal: Journal, news: [Entry]) -> Replay? {
+  proved require every entry in news { journal.has(entry) }
+  proved require every record in ledger.history.records {
+    journal.reading(record.stamp.name())?.stamp == record.stamp
+  }
+
+  proved require every record: Record {
+    if journal.reads(record) {
+      ledger.history.records.has(record) or mentions(news, record.stamp.name())
+    }
+  }
+
+  claim every record: Record { ledger.history.records.has(record) == journal.reads(record) }
+  claim reports_changes(result?.revisions else [], old ledger.history, ledger.history)
+
+  ledger.merge(journal.readings(news))
 }
 
 // A snapshot copies the whole ledger, so waiting until that has grown by a quarter keeps the cost
@@ -258,6 +283,47 @@ pub fn one_answer_is_enough(take node: Node, take peer: Node) -> ProofOnly<Bool>
   )
 }
 
+// Whether the node has this amendment, and no later one to its ticket. They go by time, then by
+// station, and then in the order that their station keyed them in.
+spec fn Node.upholds(self, amendment: Amendment) -> Bool {
+  @has(:amendment(amendment)) and every other: Amendment {
+    (a, b) = (other.rank, amendment.rank)
+    if @has(:amendment(other)) and other.ticket == amendment.ticket {
+      (a.time, a.station, a.number) <= (b.time, b.station, b.number)
+    }
+  }
+}
+
+spec fn amends(amendment: Amendment, stamp: Stamp) -> Bool {
+  amendment.ticket.station == stamp.station and amendment.ticket.number == stamp.ticket
+}
+
+// Each ticket that a node has is in its figures, in its first place in history. It reads as its
+// standing amendment says, or as first keyed if it has none.
+pub proof fn tickets_read_as_amended(node: Node, first_keyed: Record) {
+  require node.has(:weighing(first_keyed))
+
+  spec records = node.ledger.history.records
+
+  claim every amendment: Amendment {
+    if amends(amendment, first_keyed.stamp) and node.upholds(amendment) {
+      records.has(Record { stamp: first_keyed.stamp, movement: amendment.movement })
+    }
+  }
+
+  claim records.has(first_keyed) or any amendment: Amendment {
+    node.has(:amendment(amendment)) and amends(amendment, first_keyed.stamp)
+  }
+}
+
+// An amendment can't put ore in the figures unless its ticket has arrived.
+pub proof fn every_record_was_weighed(node: Node, record: Record) {
+  require node.ledger.history.records.has(record)
+  claim any first_keyed: Record {
+    node.has(:weighing(first_keyed)) and first_keyed.stamp == record.stamp
+  }
+}
+
 // Two nodes that have the same entries show the same figures, whatever order those arrived in, and
 // whatever crashes there were.
 pub proof fn same_records_give_same_figures(a: Node, b: Node) {
@@ -266,6 +332,12 @@ pub proof fn same_records_give_same_figures(a: Node, b: Node) {
   claim a.ledger.history.records == b.ledger.history.records
   claim a.ledger.history.cargoes == b.ledger.history.cargoes
   claim every pile: Pile { a.ledger.yard.contents(pile) == b.ledger.yard.contents(pile) }
+
+  prove every ticket: TicketName {
+    a.disk.journal.reading(ticket) == b.disk.journal.reading(ticket)
+  } by {
+    journal.same_entries_read_alike(a.disk.journal, b.disk.journal, ticket)
+  }
 
   ledger.same_records_give_same_figures(a.ledger, b.ledger)
 }
