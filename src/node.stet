@@ -66,6 +66,15 @@ pub spec fn Reaction.reports(self, before: Node, after: Node) -> Bool {
   reports_changes(@replay?.revisions else [], before.ledger.history, after.ledger.history)
 }
 
+// Whether the reaction left alone every pile that no change reached.
+spec fn Reaction.spares_other_piles(self, before: Node, after: Node) -> Bool {
+  if @replay is some(done) {
+    done.rewound_only_changes(before.ledger.history, after.ledger.history)
+  } else {
+    true
+  }
+}
+
 // Whether each message is from this node, and holds only entries that it has.
 spec fn Node.vouches_for(self, messages: [Message]) -> Bool {
   every message in messages {
@@ -128,6 +137,7 @@ pub fn Node.entries(self) -> List<Entry> {
 // Gives a weighing the station's next ticket number.
 pub fn Node.weigh(edit self, time: Time, movement: Movement) -> (Record, Reaction) {
   claim result.1.reports(old self, self)
+  claim result.1.spares_other_piles(old self, self)
   claim @vouches_for(result.1.messages)
   claim result.0.movement == movement
   claim result.0.stamp.time == time and result.0.stamp.station == @disk.station
@@ -149,6 +159,7 @@ pub fn Node.amend(
   movement: Movement,
 ) -> (Amendment, Reaction) {
   claim result.1.reports(old self, self)
+  claim result.1.spares_other_piles(old self, self)
   claim @vouches_for(result.1.messages)
   claim result.0.ticket == ticket and result.0.movement == movement
   claim result.0.rank.time == time and result.0.rank.station == @disk.station
@@ -176,6 +187,7 @@ fn Node.key_in(edit self, entry: Entry) -> Reaction {
 
 pub fn Node.receive(edit self, message: Message) -> Reaction {
   claim result.reports(old self, self)
+  claim result.spares_other_piles(old self, self)
   claim @vouches_for(result.messages)
 
   // A node learns only what it's sent.
@@ -232,6 +244,10 @@ fn Node.peers(self) -> List<Station> {
 
 fn Node.learn(edit self, entries: [Entry]) -> Replay? {
   claim reports_changes(result?.revisions else [], old @ledger.history, @ledger.history)
+  claim if result is some(done) {
+    done.rewound_only_changes(old @ledger.history, @ledger.history)
+  }
+
   claim @disk.journal.took_in(old @disk.journal, entries)
   claim if entries is [entry] and (old @disk.journal).awaits(entry) { @has(entry) }
 
@@ -260,6 +276,9 @@ fn catch_up(edit ledger: Ledger, journal: Journal, news: [Entry]) -> Replay? {
 
   claim every record: Record { ledger.history.records.has(record) == journal.reads(record) }
   claim reports_changes(result?.revisions else [], old ledger.history, ledger.history)
+  claim if result is some(done) {
+    done.rewound_only_changes(old ledger.history, ledger.history)
+  }
 
   ledger.merge(journal.readings(news))
 }

@@ -63,6 +63,16 @@ pub spec fn Replay.rewound_only_for(self, late: [Record], known: [Record]) -> Bo
   }
 }
 
+// Whether each pile that was rewound is named by a reading that came or went between the two
+// histories, or by a ticket whose figures changed.
+pub spec fn Replay.rewound_only_changes(self, before: History, after: History) -> Bool {
+  every pile in @piles {
+    after.records.any(record => involves(record, pile) and not before.records.has(record))
+      or before.records.any(record => involves(record, pile) and not after.records.has(record))
+      or @revisions.any(revision => involves(revision.record, pile))
+  }
+}
+
 // `affected` has the new contents of each pile that may differ from what it held at this point in
 // the old history. A pile joins it when a change reaches it, and leaves at a checkpoint that it
 // matches.
