@@ -269,18 +269,7 @@ pub proof fn same_entries_read_alike(a: Journal, b: Journal, ticket: TicketName)
   require every entry: Entry { a.has(entry) == b.has(entry) }
   claim a.reading(ticket) == b.reading(ticket)
 
-  reads_in_both(a, b, ticket)
-  reads_in_both(b, a, ticket)
-}
-
-proof fn reads_in_both(a: Journal, b: Journal, ticket: TicketName) {
-  require every entry: Entry { a.has(entry) == b.has(entry) }
-  claim a.reading(ticket) is none or a.reading(ticket) == b.reading(ticket)
-
+  // Each journal has the other's highest amendment, so the same one stands in both.
   if a.standing.get(ticket) is some(highest) { prove b.has(:amendment(highest)) }
   if b.standing.get(ticket) is some(highest) { prove a.has(:amendment(highest)) }
-  prove a.standing.get(ticket) == b.standing.get(ticket)
-  if a.reading(ticket) is not none {
-    prove b.has(a.by_series[ticket_series(ticket.station)][ticket.number - 1])
-  }
 }

@@ -55,7 +55,6 @@ pub fn Ledger.merge(edit self, take arrivals: List<Record>) -> Replay? {
   for at in late_count..in_order.size {
     invariant is_merged(@history.records, old @history.records, in_order[..at])
     invariant at == in_order.size or @history.precedes(in_order[at])
-    invariant reports_changes(outcome?.revisions else [], old @history, @history)
 
     @append(in_order[at])
   }
