@@ -1,7 +1,12 @@
 # Notes
 
 ## Open questions
-None.
+- What should an assay do if it's more than its load's rock? The ticket for assays has it count, and
+  doesn't refuse it, but rule 2 allows no more phosphate than rock. It needn't be the lab's mistake: a
+  later correction can lower the rock, or a station can still lack the correction that raised it. For now
+  the assay is kept but doesn't count, and the load has the phosphate of its standing correction, or as
+  first keyed, and not that of an earlier assay. It counts once a correction makes room for it. If it
+  still doesn't fit at the end, the summary lists it, and the run exits with 0. Should that be refused?
 
 ## Rules that must always hold
 1. No kilogram of rock or of phosphate is made or lost. What leaves one pile reaches the next pile or
@@ -20,11 +25,14 @@ None.
 8. A run never exits with 0 unless every station has every weighing in the scenario, and the figures
    that replaying those gives, as amended.
 9. At every station, piles, shipments and flags are those it would have if each ticket had been written
-   as its standing amendment says, whatever order things arrived in.
+   as its standing correction or void says, with the phosphate of its standing assay if it's a load that
+   has that much rock, whatever order things arrived in.
 10. No amendment is lost, whatever the outages and crashes. A run never exits with 0 if a station lacks
     one, even one that's outranked.
 11. An amendment rewinds only the piles that it affects, from less than two intervals before its ticket,
     and every shipment that it changes is reported.
+12. An assay changes no weight of rock and no flag, at any station. It's an amendment, so by rules 10 and
+    11 none is lost, and every shipment that one changes is reported.
 
 ## Other rules
 - A removal that's larger than its pile takes all that the pile holds, and is short by the rest. A load
@@ -64,10 +72,13 @@ None.
 - An amendment's ticket has to come from a step that happens earlier, wherever that is in the file. A
   step's own time decides that, and not its `weighed` time. Tickets and kinds are checked once every line
   has been read, so a scenario's other mistakes are reported first.
-- Only the first `#` in the word after a step's `correct` or `void` is part of a name. Any other starts a
-  comment, even in the middle of a word.
+- Only the first `#` in the word after a step's `correct`, `void` or `assay` is part of a name. Any other
+  starts a comment, even in the middle of a word.
 - An amendment that waited on paper ranks by its step's time, and not by the restart's.
+- Assays rank only against assays, and corrections and voids only against each other. An assay doesn't
+  revive a void ticket, and counts once a correction does.
+- An assay's ticket has to be a load as first keyed. An assay adds nothing to the limit on all the loads.
 - A correction that moves a ticket to other piles and leaves its figures alone isn't a revision. It shows
   in "Amended tickets", as does a ticket that ends up reading as it was first keyed.
 - `random --amendments` leaves a seed's weighings and outages as they are. Each amendment comes within
-  four hours of its ticket's step, and of any two or more, some compete for a ticket.
+  four hours of its ticket's step, and of any two or more, some compete for a ticket. None is an assay.
