@@ -27,10 +27,10 @@ pub fn amendments_of(scenario: Scenario) -> List<Amendment> {
   for step in scenario.steps
       .filter(step => step.action is :amend(_, _))
       .sorted_by(step => step.time) {
-    :amend(ticket, movement) = step.action else continue
+    :amend(ticket, change) = step.action else continue
     made[step.station] += 1
     rank = Rank { time: step.time, station: step.station, number: made[step.station] }
-    amendments.push(Amendment { rank, ticket, movement })
+    amendments.push(Amendment { rank, ticket, change })
   }
 
   amendments
@@ -94,7 +94,9 @@ fn in_journal_order(weighings: [Record], amendments: [Amendment]) -> List<Entry>
 fn as_amended(weighings: [Record], amendments: [Amendment]) -> List<Record> {
   var latest = Map<TicketName, Movement>()
   for amendment in amendments.sorted_by(amendment => amendment.rank) {
-    latest[amendment.ticket] = amendment.movement
+    match amendment.change {
+      :rewrite(movement) => latest[amendment.ticket] = movement
+    }
   }
 
   weighings.map(record => Record {

@@ -42,11 +42,15 @@ test "the audit notices an amendment that's missing, extra or different, even if
     mine: Mine { stations: ["a", "b"], piles: ["x"] },
     steps: [
       Step { time: 1, station: 0, action: :weigh(1, :ship(0, 5)) },
-      Step { time: 2, station: 1, action: :amend(TicketName { station: 0, number: 1 }, :void) },
+      Step {
+        time: 2,
+        station: 1,
+        action: :amend(TicketName { station: 0, number: 1 }, :rewrite(:void)),
+      },
       Step {
         time: 3,
         station: 0,
-        action: :amend(TicketName { station: 0, number: 1 }, :ship(0, 6)),
+        action: :amend(TicketName { station: 0, number: 1 }, :rewrite(:ship(0, 6))),
       },
     ],
   }
@@ -60,7 +64,7 @@ test "the audit notices an amendment that's missing, extra or different, even if
     .is_empty()
 
   lost = Amendment { ..outranked, rank: Rank { ..outranked.rank, number: 2 } }
-  different = Amendment { ..outranked, movement: :ship(0, 7) }
+  different = Amendment { ..outranked, change: :rewrite(:ship(0, 7)) }
   others: List<List<Amendment>> = [[outranked, lost, standing], [standing], [different, standing]]
   for amendments in others {
     expect disagreeing_stations(scenario.mine, simulation, weighings, amendments) == [0, 1]

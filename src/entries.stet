@@ -7,8 +7,10 @@ pub data Rank { time: Time, station: Station, number: Size }
 
 pub Rank is Ordered
 
-// Says that a ticket should read as `movement`, which is `:void` to void it.
-pub data Amendment { rank: Rank, ticket: TicketName, movement: Movement }
+pub type Change =
+  | rewrite(Movement)  // The ticket should read like this: a correction, or `:void` to void it.
+
+pub data Amendment { rank: Rank, ticket: TicketName, change: Change }
 
 // A weighing's record stays as it was first keyed in.
 pub type Entry = weighing(Record) | amendment(Amendment)

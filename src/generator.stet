@@ -124,7 +124,7 @@ fn amendments_to(
     amendments.push(Step {
       time: target.time + rng.between(0, 240 * minute),
       station: rng.below(stations),
-      action: :amend(target.ticket, amended(edit rng, target.movement, piles)),
+      action: :amend(target.ticket, :rewrite(amended(edit rng, target.movement, piles))),
     })
   }
 

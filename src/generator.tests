@@ -32,8 +32,8 @@ test "amendments are valid, some compete, and the other steps stay as they were"
 
 test "a long scenario has voids, and corrections of every kind" {
   steps = generate(1, 3, 4, 500, 100).steps
-  expect steps.any(step => step.action is :amend(_, :void))
-  expect steps.any(step => step.action is :amend(_, :load(_, _)))
-  expect steps.any(step => step.action is :amend(_, :transfer(_, _, _)))
-  expect steps.any(step => step.action is :amend(_, :ship(_, _)))
+  expect steps.any(step => step.action is :amend(_, :rewrite(:void)))
+  expect steps.any(step => step.action is :amend(_, :rewrite(:load(_, _))))
+  expect steps.any(step => step.action is :amend(_, :rewrite(:transfer(_, _, _))))
+  expect steps.any(step => step.action is :amend(_, :rewrite(:ship(_, _))))
 }

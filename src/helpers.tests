@@ -85,7 +85,11 @@ pub fn with_amendments(steps: [Step], sketches: [AmendmentSketch]) -> List<Step>
     }
 
     ticket = TicketName { station: stamp.station, number: stamp.ticket }
-    all.push(Step { time, station: amendment.sketch.station, action: :amend(ticket, reading) })
+    all.push(Step {
+      time,
+      station: amendment.sketch.station,
+      action: :amend(ticket, :rewrite(reading)),
+    })
   }
 
   all

@@ -213,8 +213,8 @@ pub fn Journal.reading(self, ticket: TicketName) -> Record? {
 
 fn Journal.as_amended(self, record: Record) -> Record {
   if @standing.is_empty() { return record }  // This saves hashing the name.
-  amendment = @standing.get(record.stamp.name()) else return record
-  Record { ..record, movement: amendment.movement }
+  :rewrite(movement) = @standing.get(record.stamp.name())?.change else return record
+  Record { ..record, movement }
 }
 
 // Returns the tickets that these of its entries issue or amend, as they now read.

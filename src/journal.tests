@@ -8,7 +8,8 @@ fn ticket(station: Size, number: Size) -> Entry {
 const first_ticket = TicketName { station: 0, number: 1 }
 
 fn amending(time: Size, station: Size, number: Size, movement: Movement) -> Entry {
-  :amendment(Amendment { rank: Rank { time, station, number }, ticket: first_ticket, movement })
+  rank = Rank { time, station, number }
+  :amendment(Amendment { rank, ticket: first_ticket, change: :rewrite(movement) })
 }
 
 test "a repeat is refused, and so is a ticket that would leave a gap" {

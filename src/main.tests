@@ -149,7 +149,8 @@ type Amendments = List<AmendmentSketch> where it.size <= 20
 
 // A scenario file can't have a transfer from a pile to itself.
 fn can_be_written(step: Step) -> Bool {
-  not (step.action is :weigh(_, :transfer(from, to, _)) | :amend(_, :transfer(from, to, _))
+  not (step.action is :weigh(_, :transfer(from, to, _))
+      | :amend(_, :rewrite(:transfer(from, to, _)))
     and from == to)
 }
 

@@ -28,7 +28,7 @@ pub fn tickets_for(steps: [Step]) -> List<Record> {
 pub fn amendments_to(record: Record, steps: [Step]) -> List<Movement> {
   var movements = List<Movement>()
   for step in steps.sorted_by(step => (step.time, step.station)) {
-    :amend(ticket, movement) = step.action else continue
+    :amend(ticket, :rewrite(movement)) = step.action else continue
     if (ticket.station, ticket.number) == (record.stamp.station, record.stamp.ticket) {
       movements.push(movement)
     }

@@ -28,7 +28,7 @@ pub fn on_a_calm_network(scenario: Scenario) -> Output {
   steps = scenario.steps.sorted_by(step => step.time)
   var estimates = Estimates(), timeline = List<Text>()
   for index, step in steps {
-    if step.action is :amend(amended, movement) {
+    if step.action is :amend(amended, :rewrite(movement)) {
       target = "{mine.stations[amended.station]}#{amended.number}"
       said = if movement == :void {
         "voids {target}"

@@ -1,7 +1,7 @@
 // The rules that each station's node follows. A node sends each of its weighings and amendments to
 // every peer once, and makes up for whatever is lost by asking its peers, in turn, for the entries
 // that it lacks.
-import ./entries { Amendment, Entry, Rank, amendment_series, mentions, ticket_series }
+import ./entries { Amendment, Change, Entry, Rank, amendment_series, mentions, ticket_series }
 import ./history { Interval }
 import ./journal { Counts, Journal, covers, resumes_from }
 import ./ledger { Ledger }
@@ -156,12 +156,12 @@ pub fn Node.amend(
   edit self,
   time: Time,
   ticket: TicketName,
-  movement: Movement,
+  change: Change,
 ) -> (Amendment, Reaction) {
   claim result.1.reports(old self, self)
   claim result.1.spares_other_piles(old self, self)
   claim @vouches_for(result.1.messages)
-  claim result.0.ticket == ticket and result.0.movement == movement
+  claim result.0.ticket == ticket and result.0.change == change
   claim result.0.rank.time == time and result.0.rank.station == @disk.station
 
   // The amendment is always accepted, as a new one, and nothing else is added.
@@ -176,7 +176,7 @@ pub fn Node.amend(
   }
 
   number = @disk.journal.next_number(amendment_series(@disk.station))
-  amendment = Amendment { rank: Rank { time, station: @disk.station, number }, ticket, movement }
+  amendment = Amendment { rank: Rank { time, station: @disk.station, number }, ticket, change }
   (amendment, @key_in(:amendment(amendment)))
 }
 
@@ -325,8 +325,10 @@ pub proof fn tickets_read_as_amended(node: Node, first_keyed: Record) {
   spec records = node.ledger.history.records
 
   claim every amendment: Amendment {
-    if amends(amendment, first_keyed.stamp) and node.upholds(amendment) {
-      records.has(Record { stamp: first_keyed.stamp, movement: amendment.movement })
+    if amends(amendment, first_keyed.stamp)
+        and node.upholds(amendment)
+        and amendment.change is :rewrite(movement) {
+      records.has(Record { stamp: first_keyed.stamp, movement })
     }
   }
 

@@ -90,8 +90,8 @@ const first_at_pit = TicketName { station: 0, number: 1 }
 test "an amendment takes no ticket number, and the later of two in one second stands" {
   var pit = Node(0, 1, 4)
   _ = pit.weigh(10, :load(0, truckload))
-  _ = pit.amend(20, first_at_pit, :void)
-  _ = pit.amend(20, first_at_pit, :load(1, truckload))
+  _ = pit.amend(20, first_at_pit, :rewrite(:void))
+  _ = pit.amend(20, first_at_pit, :rewrite(:load(1, truckload)))
   expect (pit.ledger.yard.contents(0), pit.ledger.yard.contents(1)) == (no_ore, truckload)
   expect pit.weigh(30, :ship(0, 1)).0.stamp.ticket == 2
 }
@@ -99,7 +99,7 @@ test "an amendment takes no ticket number, and the later of two in one second st
 test "a waiting amendment survives a crash, and is passed on" {
   var pit = Node(0, 2, 4), lab = Node(1, 2, 4)
   _ = pit.weigh(10, :load(0, truckload))
-  expect lab.amend(20, first_at_pit, :load(1, truckload)).1.replay is none
+  expect lab.amend(20, first_at_pit, :rewrite(:load(1, truckload))).1.replay is none
 
   // These make a snapshot due while the amendment is still waiting.
   for time in 21..25 { _ = lab.weigh(time, :load(2, truckload)) }
@@ -113,8 +113,8 @@ test "a waiting amendment survives a crash, and is passed on" {
 test "amendments in one message that cancel out rewind nothing" {
   var pit = Node(0, 2, 4), port = Node(1, 2, 4)
   port.receive_all(pit.weigh(10, :load(0, truckload)).1.messages)
-  _ = pit.amend(20, first_at_pit, :void)
-  _ = pit.amend(30, first_at_pit, :load(0, truckload))
+  _ = pit.amend(20, first_at_pit, :rewrite(:void))
+  _ = pit.amend(30, first_at_pit, :rewrite(:load(0, truckload)))
   answer = pit.receive(port.poll() else panic("it has a peer")).messages[0]
   expect port.receive(answer).replay is none
   expect port.counts() == pit.counts()
@@ -123,8 +123,8 @@ test "amendments in one message that cancel out rewind nothing" {
 test "a restart amends the snapshot's tickets again, and counts no amendment as a record" {
   var pit = Node(0, 1, 100)
   for time in 1..=5 { _ = pit.weigh(time, :load(0, truckload)) }
-  _ = pit.amend(20, first_at_pit, :void)
-  _ = pit.amend(20, TicketName { station: 0, number: 5 }, :void)
+  _ = pit.amend(20, first_at_pit, :rewrite(:void))
+  _ = pit.amend(20, TicketName { station: 0, number: 5 }, :rewrite(:void))
   (node, recovery) = pit.crash().restart()
   expect node.ledger.yard.contents(0).rock == 3000
   expect (recovery.from_snapshot, recovery.from_journal, recovery.replayed()) == (4, 1, 4)

@@ -81,7 +81,7 @@ fn Parser.read_line(edit self, words: [Str], line_number: Int) {
     step = @step(words)
 
     // No pile or total can exceed all that was loaded, so this keeps every sum of ore in range.
-    if step.action is :weigh(_, :load(_, ore)) | :amend(_, :load(_, ore)) {
+    if step.action is :weigh(_, :load(_, ore)) | :amend(_, :rewrite(:load(_, ore))) {
       @loaded = @loaded.checked_add(ore.rock) else fail Problem.too_much_rock
     }
 
@@ -98,7 +98,7 @@ fn Parser.check_amendments(self) {
     (step, line_number) = (@steps[at], @line_numbers[at])
     match step.action {
       :weigh(_, movement) => issued[step.station].push(movement)
-      :amend(ticket, movement) => {
+      :amend(ticket, :rewrite(movement)) => {
         first_keyed = issued[ticket.station].get(ticket.number - 1)
           else fail InvalidLine { line_number, problem: :unknown_ticket }
         if not can_become(first_keyed, movement) {
@@ -148,8 +148,8 @@ fn Parser.action(self, words: [Str], now: Time) -> Action {
 fn Parser.amendment(self, words: [Str]) -> Action {
   if weighed_time_word(words) is not none { fail Problem.amended_time }
   match words {
-    ["void", ticket] => :amend(@ticket(ticket), :void)
-    ["correct", ticket, ..] => :amend(@ticket(ticket), @movement(words[2..]))
+    ["void", ticket] => :amend(@ticket(ticket), :rewrite(:void))
+    ["correct", ticket, ..] => :amend(@ticket(ticket), :rewrite(@movement(words[2..])))
     else => fail Problem.bad_action
   }
 }

@@ -83,9 +83,9 @@ fn action_of(line: Str) -> Action { parse(header + tickets + line).steps[3].acti
 test "only the # in an amendment's ticket starts no comment" {
   comment = each("", "# c", " # see pit#2", "\t#")
   ticket = TicketName { station: 1, number: 1 }
-  expect action_of("08:00 pit void\tport#1{comment}") == :amend(ticket, :void)
+  expect action_of("08:00 pit void\tport#1{comment}") == :amend(ticket, :rewrite(:void))
   expect action_of("08:00 pit correct port#1 ship weighed 7{comment}")
-    == :amend(ticket, :ship(1, 7))
+    == :amend(ticket, :rewrite(:ship(1, 7)))
   expect action_of("08:00 pit ship north 7#1") == :weigh(28_800, :ship(0, 7))
   expect parse("stations a void b#1\npiles c correct d#1").mine
     == Mine { stations: ["a", "void", "b"], piles: ["c", "correct", "d"] }

@@ -1,4 +1,5 @@
 // What happens at a mine, as the input to a simulation.
+import ./entries { Change }
 import ./records { Movement, Station, TicketName, Time }
 
 // The names of the stations and the piles, by their numbers.
@@ -10,7 +11,7 @@ pub type Control = disconnect | reconnect | crash | restart | show
 // `weighed_at` is earlier than its step's time if the ticket was keyed in late.
 pub type Action =
   | weigh(weighed_at: Time, movement: Movement)
-  | amend(ticket: TicketName, movement: Movement)
+  | amend(ticket: TicketName, change: Change)
   | control(Control)
 
 pub data Step { time: Time, station: Station, action: Action }
@@ -39,8 +40,8 @@ fn Step.line(self, mine: Mine) -> Text {
     :weigh(weighed_at, movement) if weighed_at == @time => movement_words(mine, movement)
     :weigh(weighed_at, movement) =>
       "{movement_words(mine, movement)} weighed {time_text(weighed_at)}"
-    :amend(ticket, :void) => "void {ticket_text(mine, ticket)}"
-    :amend(ticket, movement) =>
+    :amend(ticket, :rewrite(:void)) => "void {ticket_text(mine, ticket)}"
+    :amend(ticket, :rewrite(movement)) =>
       "correct {ticket_text(mine, ticket)} {movement_words(mine, movement)}"
   }
 

@@ -1,5 +1,5 @@
 // Runs a scenario on a node for each station, joined by the simulated network.
-import ./entries { Amendment }
+import ./entries { Amendment, Change }
 import ./history { Interval }
 import ./ledger { Ledger }
 import ./network { Faults, Network }
@@ -27,7 +27,7 @@ pub data Event { time: Time, station: Station, happening: Happening }
 
 // Trucks keep coming while a node is down. Their tickets, and any amendments, are keyed in when it
 // restarts.
-pub type Paper = weighing(Time, Movement) | amendment(Time, TicketName, Movement)
+pub type Paper = weighing(Time, Movement) | amendment(Time, TicketName, Change)
 type Site = up(Node) | down(Disk, List<Paper>)
 
 pub type Simulation {
@@ -98,7 +98,7 @@ fn Simulation.take_step(edit self, step: Step) {
   station = step.station
   match step.action {
     :weigh(weighed_at, movement) => @key_in(station, :weighing(weighed_at, movement))
-    :amend(ticket, movement) => @key_in(station, :amendment(step.time, ticket, movement))
+    :amend(ticket, change) => @key_in(station, :amendment(step.time, ticket, change))
     :control(:disconnect) => if @network.reaches(station) {
       @network.disconnect(station)
       @note(station, :disconnected)
@@ -123,8 +123,8 @@ fn Simulation.key_in(edit self, station: Station, paper: Paper) {
         @note(station, :weighed(record, cargo))
         @react(station, reaction)
       }
-      :amendment(time, ticket, movement) => {
-        (amendment, reaction) = node.amend(time, ticket, movement)
+      :amendment(time, ticket, change) => {
+        (amendment, reaction) = node.amend(time, ticket, change)
         @note(station, :amended(amendment))
         @react(station, reaction)
       }

@@ -38,15 +38,17 @@ pub fn movement_text(mine: Mine, movement: Movement) -> Text {
 
 fn amendment_text(mine: Mine, amendment: Amendment) -> Text {
   ticket = ticket_text(mine, amendment.ticket)
-  if amendment.movement is :void { return "voids {ticket}" }
-  "corrects {ticket} to {movement_words(mine, amendment.movement)}"
+  match amendment.change {
+    :rewrite(:void) => "voids {ticket}"
+    :rewrite(movement) => "corrects {ticket} to {movement_words(mine, movement)}"
+  }
 }
 
 fn paper_text(mine: Mine, paper: Paper) -> Text {
   match paper {
     :weighing(_, movement) => movement_text(mine, movement)
-    :amendment(_, ticket, :void) => "void of {ticket_text(mine, ticket)}"
-    :amendment(_, ticket, _) => "correction of {ticket_text(mine, ticket)}"
+    :amendment(_, ticket, :rewrite(:void)) => "void of {ticket_text(mine, ticket)}"
+    :amendment(_, ticket, :rewrite(_)) => "correction of {ticket_text(mine, ticket)}"
   }
 }
 
