@@ -3,6 +3,7 @@
 import ./entries { Amendment, Entry, Rank }
 import ./ledger { Ledger }
 import ./node { Node }
+import ./ore { Kilograms }
 import ./records { Movement, Record, Stamp, Station, TicketName }
 import ./scenario { Mine, Scenario }
 import ./simulation { Simulation }
@@ -92,16 +93,18 @@ fn in_journal_order(weighings: [Record], amendments: [Amendment]) -> List<Entry>
 
 // This doesn't ask a journal which amendments stand, since that's one of the things to check.
 fn as_amended(weighings: [Record], amendments: [Amendment]) -> List<Record> {
-  var latest = Map<TicketName, Movement>()
+  var rewrites = Map<TicketName, Movement>(), assays = Map<TicketName, Kilograms>()
   for amendment in amendments.sorted_by(amendment => amendment.rank) {
     match amendment.change {
-      :rewrite(movement) => latest[amendment.ticket] = movement
+      :rewrite(movement) => rewrites[amendment.ticket] = movement
+      :assay(phosphate) => assays[amendment.ticket] = phosphate
     }
   }
 
-  weighings.map(record => Record {
-    ..record,
-    movement: latest.get(record.stamp.name()) else record.movement,
+  weighings.map(record => {
+    movement = rewrites.get(record.stamp.name()) else record.movement
+    phosphate = assays.get(record.stamp.name()) else return Record { ..record, movement }
+    Record { ..record, movement: movement.assayed(phosphate) }
   })
 }
 

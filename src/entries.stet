@@ -1,14 +1,16 @@
 // What stations key in and pass to each other: weighings, and amendments to their tickets.
+import ./ore { Kilograms }
 import ./records { Movement, Record, Station, TicketName, Time }
 
-// Names an amendment, and decides which of a ticket's amendments stands: the highest. Each station
-// numbers its amendments from 1, apart from its tickets.
+// Names an amendment, and decides which of a ticket's rewrites stands, and which of its assays: the
+// highest. Each station numbers its amendments from 1, apart from its tickets.
 pub data Rank { time: Time, station: Station, number: Size }
 
 pub Rank is Ordered
 
 pub type Change =
   | rewrite(Movement)  // The ticket should read like this: a correction, or `:void` to void it.
+  | assay(phosphate: Kilograms)  // The lab found this much in the load, however its ticket reads.
 
 pub data Amendment { rank: Rank, ticket: TicketName, change: Change }
 

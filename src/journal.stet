@@ -1,15 +1,20 @@
 // Every weighing and amendment that a node has accepted. It holds each series of entries from 1 up
 // with no gaps, so one count for each series says exactly what it has.
 import ./entries { Amendment, Entry, mentions, series_per_station, ticket_series }
+import ./ore { Kilograms }
 import ./records { Record, TicketName }
 
 // How many entries a journal has from each series.
 pub type Counts = List<Size>
 
+// The highest of each ticket's amendments of one kind, even if the ticket hasn't arrived.
+type Standing = Map<TicketName, Amendment>
+
 pub type Journal {
   by_series: List<List<Entry>>,
   sizes: Counts,  // Every poll reads all of these, which is faster if they're side by side.
-  standing: Map<TicketName, Amendment> = Map(),
+  rewrites: Standing = Map(),
+  assays: Standing = Map(),
 }
   claim @by_series.size % series_per_station == 0
   claim @sizes.size == @by_series.size
@@ -17,15 +22,21 @@ pub type Journal {
   claim every series, held in @by_series {
     every at, entry in held { entry.series() == series and entry.number() == at + 1 }
   }
-  // `standing` has the highest of each ticket's amendments, even if the ticket hasn't arrived.
-  claim every ticket, amendment in @standing {
-    amendment.ticket == ticket and holds(@by_series, :amendment(amendment))
-  }
-  claim every amendment: Amendment {
-    if holds(@by_series, :amendment(amendment)) {
-      @standing.get(amendment.ticket) is some(highest) and amendment.rank <= highest.rank
+  claim has_the_highest(@rewrites, @by_series, of_assays: false)
+  claim has_the_highest(@assays, @by_series, of_assays: true)
+
+spec fn has_the_highest(standing: Standing, by_series: [List<Entry>], of_assays: Bool) -> Bool {
+  (every ticket, amendment in standing {
+    amendment.ticket == ticket
+      and holds(by_series, :amendment(amendment))
+      and (amendment.change is :assay(_)) == of_assays
+  })
+    and every amendment: Amendment {
+      if holds(by_series, :amendment(amendment)) and (amendment.change is :assay(_)) == of_assays {
+        standing.get(amendment.ticket) is some(highest) and amendment.rank <= highest.rank
+      }
     }
-  }
+}
 
 spec fn holds(by_series: [List<Entry>], entry: Entry) -> Bool {
   by_series.get(entry.series()) is some(held) and held.get(entry.number() - 1) == entry
@@ -195,14 +206,15 @@ fn Journal.accept(edit self, entry: Entry) -> Bool {
   held.push(entry)
   @sizes[entry.series()] = held.size
   if entry is :amendment(amendment) {
-    edit highest = @standing.get_or_insert(amendment.ticket, amendment)
+    edit standing = if amendment.change is :assay(_) { @assays } else { @rewrites }
+    edit highest = standing.get_or_insert(amendment.ticket, amendment)
     if highest.rank < amendment.rank { highest = amendment }
   }
 
   true
 }
 
-// Returns a ticket as its standing amendment has it, or none if the ticket hasn't arrived.
+// Returns a ticket as its standing amendments have it, or none if the ticket hasn't arrived.
 pub fn Journal.reading(self, ticket: TicketName) -> Record? {
   claim if result is some(found) { found.stamp.name() == ticket }
 
@@ -212,9 +224,21 @@ pub fn Journal.reading(self, ticket: TicketName) -> Record? {
 }
 
 fn Journal.as_amended(self, record: Record) -> Record {
-  if @standing.is_empty() { return record }  // This saves hashing the name.
-  :rewrite(movement) = @standing.get(record.stamp.name())?.change else return record
+  rewritten = @as_rewritten(record)
+  phosphate = @standing_assay(record.stamp.name()) else return rewritten
+  Record { ..record, movement: rewritten.movement.assayed(phosphate) }
+}
+
+fn Journal.as_rewritten(self, record: Record) -> Record {
+  if @rewrites.is_empty() { return record }  // This saves hashing the name.
+  :rewrite(movement) = @rewrites.get(record.stamp.name())?.change else return record
   Record { ..record, movement }
+}
+
+fn Journal.standing_assay(self, ticket: TicketName) -> Kilograms? {
+  if @assays.is_empty() { return none }
+  :assay(phosphate) = @assays.get(ticket)?.change else return none
+  phosphate
 }
 
 // Returns the tickets that these of its entries issue or amend, as they now read.
@@ -269,7 +293,9 @@ pub proof fn same_entries_read_alike(a: Journal, b: Journal, ticket: TicketName)
   require every entry: Entry { a.has(entry) == b.has(entry) }
   claim a.reading(ticket) == b.reading(ticket)
 
-  // Each journal has the other's highest amendment, so the same one stands in both.
-  if a.standing.get(ticket) is some(highest) { prove b.has(:amendment(highest)) }
-  if b.standing.get(ticket) is some(highest) { prove a.has(:amendment(highest)) }
+  // Each journal has the other's highest amendments, so the same ones stand in both.
+  if a.rewrites.get(ticket) is some(highest) { prove b.has(:amendment(highest)) }
+  if b.rewrites.get(ticket) is some(highest) { prove a.has(:amendment(highest)) }
+  if a.assays.get(ticket) is some(highest) { prove b.has(:amendment(highest)) }
+  if b.assays.get(ticket) is some(highest) { prove a.has(:amendment(highest)) }
 }

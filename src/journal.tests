@@ -1,4 +1,5 @@
 import ./entries { Rank }
+import ./ore { Ore }
 import ./records { Movement, Stamp }
 
 fn ticket(station: Size, number: Size) -> Entry {
@@ -48,4 +49,48 @@ test "the latest amendment stands, by time and then by station, whichever arrive
   var journal = Journal(2)
   _ = journal.accept_all(each([ticket(0, 1), outranked, latest], [latest, ticket(0, 1), outranked]))
   expect journal.reading(first_ticket)?.movement == :ship(0, 9)
+}
+
+fn assaying(time: Size, station: Size, number: Size, phosphate: Kilograms) -> Entry {
+  rank = Rank { time, station, number }
+  :amendment(Amendment { rank, ticket: first_ticket, change: :assay(phosphate) })
+}
+
+fn load(pile: Size, rock: Kilograms, phosphate: Kilograms) -> Movement {
+  :load(pile, Ore { rock, phosphate })
+}
+
+const first_load = Entry.weighing(Record {
+  stamp: Stamp { time: 0, station: 0, ticket: 1 },
+  movement: load(0, 100, 20),
+})
+
+test "the latest assay stands beside an earlier or a later correction, whichever arrives first" {
+  (outranked, latest) = each(
+    (assaying(5, 1, 1, 31), assaying(6, 0, 1, 30)),
+    (assaying(5, 0, 1, 31), assaying(5, 1, 1, 30)),
+  )
+  var entries = [first_load, outranked, latest, amending(each(4, 7), 2, 1, load(1, 90, 10))]
+  for at in 1..4 { entries.swap(at, each(0..=at)) }
+  var journal = Journal(3)
+  _ = journal.accept_all(entries)
+  expect journal.reading(first_ticket)?.movement == load(1, 90, 30)
+}
+
+test "an assay doesn't revive a void ticket, and counts once a correction does" {
+  var journal = Journal(1)
+  _ = journal.accept_all([first_load, amending(1, 0, 1, :void), assaying(2, 0, 2, 30)])
+  expect journal.reading(first_ticket)?.movement == :void
+  expect journal.accept(amending(3, 0, 3, load(0, 90, 10)))
+  expect journal.reading(first_ticket)?.movement == load(0, 90, 30)
+}
+
+test "an assay only counts while its load has that much rock" {
+  var journal = Journal(1)
+  _ = journal.accept_all([first_load, assaying(1, 0, 1, 30), assaying(2, 0, 2, 101)])
+  expect journal.reading(first_ticket)?.movement == load(0, 100, 20)
+  expect journal.accept(amending(3, 0, 3, load(0, 101, 10)))
+  expect journal.reading(first_ticket)?.movement == load(0, 101, 101)
+  expect journal.accept(amending(4, 0, 4, load(0, 50, 5)))
+  expect journal.reading(first_ticket)?.movement == load(0, 50, 5)
 }

@@ -151,7 +151,7 @@ pub fn Node.weigh(edit self, time: Time, movement: Movement) -> (Record, Reactio
   (record, @key_in(:weighing(record)))
 }
 
-// Corrects or voids any station's ticket. If that hasn't arrived, the amendment waits for it.
+// Corrects, voids or assays any station's ticket. If that hasn't arrived, the amendment waits.
 pub fn Node.amend(
   edit self,
   time: Time,

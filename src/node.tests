@@ -129,3 +129,17 @@ test "a restart amends the snapshot's tickets again, and counts no amendment as 
   expect node.ledger.yard.contents(0).rock == 3000
   expect (recovery.from_snapshot, recovery.from_journal, recovery.replayed()) == (4, 1, 4)
 }
+
+test "an assay survives a crash, and revises the shipment when it's passed on" {
+  var pit = Node(0, 2, 4), lab = Node(1, 2, 4)
+  _ = pit.weigh(10, :load(0, truckload))
+  _ = pit.weigh(15, :ship(0, 500))
+  expect lab.amend(20, first_at_pit, :assay(400)).1.replay is none
+  lab = lab.crash().restart().0
+  answer = lab.receive(pit.poll() else panic("it has a peer")).messages[0]
+  replay = pit.receive(answer).replay else panic("the load has changed")
+  expect replay.revisions.map(
+    revision => (revision.was.cargo.phosphate, revision.now.cargo.phosphate)
+  ) == [(300, 400), (150, 200)]
+  expect pit.crash().restart().0.ledger.yard.contents(0) == Ore { rock: 500, phosphate: 200 }
+}

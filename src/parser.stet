@@ -98,10 +98,10 @@ fn Parser.check_amendments(self) {
     (step, line_number) = (@steps[at], @line_numbers[at])
     match step.action {
       :weigh(_, movement) => issued[step.station].push(movement)
-      :amend(ticket, :rewrite(movement)) => {
+      :amend(ticket, change) => {
         first_keyed = issued[ticket.station].get(ticket.number - 1)
           else fail InvalidLine { line_number, problem: :unknown_ticket }
-        if not can_become(first_keyed, movement) {
+        if change is :rewrite(movement) and not can_become(first_keyed, movement) {
           fail InvalidLine { line_number, problem: :changed_kind }
         }
       }

@@ -68,6 +68,15 @@ pub fn Movement.touches(self, is_chosen: fn(Pile) -> Bool) -> Bool {
   (@source() is some(from) and is_chosen(from)) or (@target() is some(to) and is_chosen(to))
 }
 
+// Gives a load the phosphate that the lab found. An assay does nothing to a void ticket, or to a
+// load with too little rock to hold it, though a correction may yet make it count.
+pub fn Movement.assayed(self, phosphate: Kilograms) -> Movement {
+  match self {
+    :load(to, ore) if phosphate <= ore.rock => :load(to, Ore { rock: ore.rock, phosphate })
+    else => self
+  }
+}
+
 // The weight of rock that the scale showed.
 pub fn Movement.weight(self) -> Kilograms {
   match self {

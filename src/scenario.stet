@@ -43,6 +43,7 @@ fn Step.line(self, mine: Mine) -> Text {
     :amend(ticket, :rewrite(:void)) => "void {ticket_text(mine, ticket)}"
     :amend(ticket, :rewrite(movement)) =>
       "correct {ticket_text(mine, ticket)} {movement_words(mine, movement)}"
+    :amend(ticket, :assay(phosphate)) => "assay {ticket_text(mine, ticket)} {phosphate}"
   }
 
   "{time_text(@time)} {mine.stations[@station]} {action}"

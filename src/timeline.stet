@@ -14,7 +14,7 @@ pub fn lines(mine: Mine, event: Event) -> List<Text> {
       "{ticket_text(mine, record.stamp.name())} {movement_text(mine, record.movement)}: {figures_text(record.movement.figures(cargo))}",
     ]
     :amended(amendment) => [amendment_text(mine, amendment)]
-    :put_on_paper(paper) => ["is down, so a {paper_text(mine, paper)} waits on paper"]
+    :put_on_paper(paper) => ["is down, so {paper_text(mine, paper)} waits on paper"]
     :replayed(replay) => replay_sentences(mine, event.station, replay)
     :disconnected => ["is disconnected"]
     :reconnected => ["is reconnected"]
@@ -41,14 +41,16 @@ fn amendment_text(mine: Mine, amendment: Amendment) -> Text {
   match amendment.change {
     :rewrite(:void) => "voids {ticket}"
     :rewrite(movement) => "corrects {ticket} to {movement_words(mine, movement)}"
+    :assay(phosphate) => "assays {ticket} at {phosphate}"
   }
 }
 
 fn paper_text(mine: Mine, paper: Paper) -> Text {
   match paper {
-    :weighing(_, movement) => movement_text(mine, movement)
-    :amendment(_, ticket, :rewrite(:void)) => "void of {ticket_text(mine, ticket)}"
-    :amendment(_, ticket, :rewrite(_)) => "correction of {ticket_text(mine, ticket)}"
+    :weighing(_, movement) => "a {movement_text(mine, movement)}"
+    :amendment(_, ticket, :rewrite(:void)) => "a void of {ticket_text(mine, ticket)}"
+    :amendment(_, ticket, :rewrite(_)) => "a correction of {ticket_text(mine, ticket)}"
+    :amendment(_, ticket, :assay(_)) => "an assay of {ticket_text(mine, ticket)}"
   }
 }
 
