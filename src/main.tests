@@ -39,7 +39,17 @@ fn example_file(name: Str) -> Text {
 }
 
 test "the examples with amendments print what's kept beside them" with scenarios {
-  name = each("correction", "voids", "competing", "on-paper")
+  name = each(
+    "correction",
+    "voids",
+    "competing",
+    "on-paper",
+    "assay",
+    "assay-corrected",
+    "assay-void",
+    "assay-on-paper",
+    "assay-heaviest",
+  )
   with_tool(() => {
     expect run_command("run - {calm}", input: example_file("{name}.txt"))
       == CommandResult { stdout: example_file("{name}.out") }
@@ -293,9 +303,29 @@ test "a bad amendment exits with 2, and gives its line" with scenarios {
   })
 }
 
+test "a bad assay exits with 2, and gives its line" with scenarios {
+  (steps, message) = each(
+    (
+      "07:00 port ship north 10000\n08:00 lab assay port#1 2000\n",
+      "line 5: only a load can be assayed",
+    ),
+    ("05:00 lab assay pit#1 9000\n", "line 4: no earlier step issues that ticket"),
+    (
+      "07:00 lab assay pit#1 9000\n08:00 lab assay pit#1 9500 weighed 06:00\n",
+      "line 5: an amendment can't have a `weighed` time",
+    ),
+    ("07:00 lab assay pit#1 9000.5\n", "line 4: expected whole kilograms, from 0 to 2^63 - 1"),
+  )
+  start = "stations pit lab port\npiles north south blend\n06:00 pit load north 40000 8000\n"
+  with_tool(() => {
+    expect run_command("run -", input: "{start}{steps}") == refusal(message)
+  })
+}
+
 test "a damaged scenario is refused or else runs to its end" (position: u16, new_byte: u8?)
     with scenarios {
-  var input = example_file(each("late-load.txt", "competing.txt")).into_bytes()
+  var input =
+    example_file(each("late-load.txt", "competing.txt", "assay-corrected.txt")).into_bytes()
   index = Int(position) % input.size
   if new_byte is some(byte) { input[index] = byte } else { input.truncate(index) }
   with_tool(() => {

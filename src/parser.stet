@@ -12,7 +12,7 @@ pub table Problem  | message: Str {
   bad_time         | "expected a time such as 08:30 or 08:30:15"
   unknown_station  | "that station isn't on the `stations` line"
   unknown_pile     | "that pile isn't on the `piles` line"
-  bad_action       | "expected `load PILE KG PHOSPHATE_KG`, `transfer FROM TO KG`, `ship PILE KG`, `correct TICKET ...`, `void TICKET`, disconnect, reconnect, crash, restart or show"
+  bad_action       | "expected `load PILE KG PHOSPHATE_KG`, `transfer FROM TO KG`, `ship PILE KG`, `correct TICKET ...`, `void TICKET`, `assay TICKET PHOSPHATE_KG`, disconnect, reconnect, crash, restart or show"
   bad_weight       | "expected whole kilograms, from 0 to 2^63 - 1"
   too_rich         | "a load can't have more phosphate than rock"
   too_much_rock    | "the loads add up to more than 2^63 - 1 kg"
@@ -21,6 +21,7 @@ pub table Problem  | message: Str {
   bad_ticket       | "expected a ticket such as pit#3"
   unknown_ticket   | "no earlier step issues that ticket"
   changed_kind     | "a correction can't change a ticket's kind"
+  not_a_load       | "only a load can be assayed"
   amended_time     | "an amendment can't have a `weighed` time"
 }
 
@@ -62,7 +63,7 @@ pub fn parse(text: Str) -> Scenario {
 fn without_comment(line: Str, is_step: Bool) -> Str {
   (start, some(rest)) = line.cut('#') else return line
   if is_step
-      and start.words().list() is [_, _, "correct" | "void", name]
+      and start.words().list() is [_, _, "correct" | "void" | "assay", name]
       and start.ends_with(name) {
     return line[..start.size + 1 + rest.find_or_end('#')]
   }
@@ -104,6 +105,10 @@ fn Parser.check_amendments(self) {
         if change is :rewrite(movement) and not can_become(first_keyed, movement) {
           fail InvalidLine { line_number, problem: :changed_kind }
         }
+
+        if change is :assay(_) and first_keyed is not :load(_, _) {
+          fail InvalidLine { line_number, problem: :not_a_load }
+        }
       }
       :control(_) => {}
     }
@@ -138,7 +143,7 @@ fn Parser.step(self, words: [Str]) -> Step {
 
 fn Parser.action(self, words: [Str], now: Time) -> Action {
   if words is [word] and Control.from_name(word) is some(control) { return :control(control) }
-  if words is ["correct" | "void", ..] { return @amendment(words) }
+  if words is ["correct" | "void" | "assay", ..] { return @amendment(words) }
   time_word = weighed_time_word(words) else return :weigh(now, @movement(words))
   weighed_at = parse_time(time_word) else fail Problem.bad_time
   if weighed_at > now { fail Problem.weighed_later }
@@ -150,6 +155,7 @@ fn Parser.amendment(self, words: [Str]) -> Action {
   match words {
     ["void", ticket] => :amend(@ticket(ticket), :rewrite(:void))
     ["correct", ticket, ..] => :amend(@ticket(ticket), :rewrite(@movement(words[2..])))
+    ["assay", ticket, phosphate] => :amend(@ticket(ticket), :assay(parse_weight(phosphate)))
     else => fail Problem.bad_action
   }
 }

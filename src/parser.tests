@@ -86,6 +86,8 @@ test "only the # in an amendment's ticket starts no comment" {
   expect action_of("08:00 pit void\tport#1{comment}") == :amend(ticket, :rewrite(:void))
   expect action_of("08:00 pit correct port#1 ship weighed 7{comment}")
     == :amend(ticket, :rewrite(:ship(1, 7)))
+  expect action_of("08:00 port assay pit#1 7{comment}")
+    == :amend(TicketName { station: 0, number: 1 }, :assay(7))
   expect action_of("08:00 pit ship north 7#1") == :weigh(28_800, :ship(0, 7))
   expect parse("stations a void b#1\npiles c correct d#1").mine
     == Mine { stations: ["a", "void", "b"], piles: ["c", "correct", "d"] }
@@ -127,4 +129,26 @@ test "an amendment comes after its ticket's step, by time and then as listed" {
     line_number: 4,
     problem: :unknown_ticket,
   }
+}
+
+test "an assay that makes no sense is refused" {
+  (action, problem) = each(
+    ("assay pit#1", Problem.bad_action),
+    ("assay pit#1 1 1", Problem.bad_action),
+    ("assay pit 1", Problem.bad_ticket),
+    ("assay pit#3 1", Problem.unknown_ticket),
+    ("assay pit#2 1", Problem.not_a_load),
+    ("assay port#1 1", Problem.not_a_load),
+    ("assay pit#1 1 weighed 06:00", Problem.amended_time),
+    ("assay pit#1 -1", Problem.bad_weight),
+    ("assay pit#1 1.5", Problem.bad_weight),
+    ("assay pit#1 35%", Problem.bad_weight),
+    ("assay pit#1 9223372036854775808", Problem.bad_weight),
+  )
+  expect problem_with(tickets + "08:00 pit {action}") == problem
+}
+
+test "an assay may be of a void load, and adds nothing to the limit on the loads" {
+  expect problem_with(tickets + "08:00 pit void pit#1\n09:00 pit assay pit#1 9223372036854775807")
+    is none
 }
