@@ -235,7 +235,8 @@ fn Journal.as_rewritten(self, record: Record) -> Record {
   Record { ..record, movement }
 }
 
-fn Journal.standing_assay(self, ticket: TicketName) -> Kilograms? {
+// Returns the phosphate of a ticket's latest assay, whether or not that counts.
+pub fn Journal.standing_assay(self, ticket: TicketName) -> Kilograms? {
   if @assays.is_empty() { return none }
   :assay(phosphate) = @assays.get(ticket)?.change else return none
   phosphate

@@ -62,9 +62,9 @@ fn simulate(scenario: Scenario, options: Options) -> u8 {
     for line in timeline.lines(mine, event) { Console.print(line) }
   })
 
-  ledger = simulation.ledger(0) else panic("every station is up when a simulation ends")
+  node = simulation.node(0) else panic("every station is up when a simulation ends")
   if not options.quiet { Console.print("") }
-  Console.print(summary.text(mine, ledger, tally, simulation.network.traffic))
+  Console.print(summary.text(mine, node, tally, simulation.network.traffic))
   report_audit(scenario, simulation)
 }
 

@@ -154,6 +154,58 @@ test "an amendment on paper ranks by its step's time, and not by the restart's" 
   })
 }
 
+test "an assay that ends up larger than its load doesn't count, and is listed" with scenarios {
+  input = """
+    stations pit
+    piles north
+    06:00 pit load north 40000 8000
+    06:10 pit load north 40000 8000
+    07:00 pit ship north 10000
+    08:00 pit assay pit#1 40001
+    09:00 pit assay pit#2 14000
+    10:00 pit correct pit#2 load north 4000 800
+    """
+  with_tool(() => {
+    outcome = run_command("run -", input: input)
+    expect outcome.exit_code == 0
+    lines = lines_of(outcome.stdout)
+    expect lines.filter(line => line.contains("revises pit#3")) == [
+      "09:00:00 [pit] revises pit#3 from 10,000 kg at 20.00% to 10,000 kg at 27.50%, +750 kg phosphate",
+      "10:00:00 [pit] revises pit#3 from 10,000 kg at 27.50% to 10,000 kg at 20.00%, -750 kg phosphate",
+    ]
+    expect lines.split_where(line => line.is_empty())[4] == [
+      "Assays larger than their load, and not counted",
+      "ticket weighed movement rock kg assay kg",
+      "pit#1 06:00:00 load onto north 40,000 40,001",
+      "pit#2 06:10:00 load onto north 4,000 14,000",
+    ]
+  })
+}
+
+test "an assay counts at a station once the correction that makes room for it arrives"
+    with scenarios {
+  input = """
+    stations pit lab
+    piles north
+    06:00 pit load north 4000 800
+    07:00 lab disconnect
+    08:00 pit correct pit#1 load north 40000 8000
+    09:00 lab assay pit#1 14000
+    09:10 lab show
+    10:00 lab reconnect
+    10:10 lab show
+    """
+  with_tool(() => {
+    outcome = run_command("run - {calm}", input: input)
+    expect outcome.exit_code == 0
+    expect lines_of(outcome.stdout).filter(line => line.contains("sees")) == [
+      "09:10:00 [lab] sees 4,000 kg at 20.00% in north",
+      "10:10:00 [lab] sees 40,000 kg at 35.00% in north",
+    ]
+    expect not outcome.stdout.contains("Assays larger")
+  })
+}
+
 type Weighings = List<(Sketch, Small)> where it.size <= 40
 type Amendments = List<AmendmentSketch> where it.size <= 20
 

@@ -5,6 +5,7 @@ import ./entries { Amendment, Change, Entry, Rank, amendment_series, mentions, t
 import ./history { Interval }
 import ./journal { Counts, Journal, covers, resumes_from }
 import ./ledger { Ledger }
+import ./ore { Kilograms }
 import ./records { Movement, Pile, Record, Stamp, Station, TicketName, Time }
 import ./replay { Replay, reports_changes }
 
@@ -124,6 +125,10 @@ pub fn Disk.restart(take self) -> (Node, Recovery) {
 }
 
 pub fn Node.counts(self) -> Counts { @disk.journal.counts() }
+
+pub fn Node.standing_assay(self, ticket: TicketName) -> Kilograms? {
+  @disk.journal.standing_assay(ticket)
+}
 
 // Returns every weighing and amendment that the node has, one series after another.
 pub fn Node.entries(self) -> List<Entry> {

@@ -2,6 +2,7 @@
 import unicode { format_table }
 import ./history { History }
 import ./ledger { Ledger }
+import ./node { Node }
 import ./ore { Ore, no_ore }
 import ./records { Record }
 import ./scenario { Mine, movement_words, ticket_text, time_text }
@@ -9,9 +10,11 @@ import ./tally { Tally }
 import ./timeline { movement_text }
 import ./network { Traffic }
 
-pub fn text(mine: Mine, ledger: Ledger, tally: Tally, traffic: Traffic) -> Text {
+pub fn text(mine: Mine, node: Node, tally: Tally, traffic: Traffic) -> Text {
+  ledger = node.ledger
   var sections: List<Text> = [piles(mine, ledger), revised_shipments(mine, ledger.history, tally)]
   if not tally.amendments.is_empty() { sections.push(amended_tickets(mine, ledger.history, tally)) }
+  if oversized_assays(mine, node) is some(listed) { sections.push(listed) }
   sections += [
     short_removals(mine, ledger.history),
     efforts(mine, tally),
@@ -86,6 +89,22 @@ fn amended_tickets(mine: Mine, history: History, tally: Tally) -> Text {
   }
 
   section("Amended tickets", ["ticket", "weighed", "first keyed", "now", "amendments"], 4, rows)
+}
+
+// These don't count, which nothing else in a run would show. Returns none if there aren't any.
+fn oversized_assays(mine: Mine, node: Node) -> Text? {
+  var rows = List<List<Text>>()
+  for record in node.ledger.history.records {
+    :load(_, ore) = record.movement else continue
+    phosphate = node.standing_assay(record.stamp.name()) else continue
+    if phosphate > ore.rock {
+      rows.push(ticket_cells(mine, record) + [ore.rock.with_commas(), phosphate.with_commas()])
+    }
+  }
+
+  if rows.is_empty() { return none }
+  headings: List<Text> = ["ticket", "weighed", "movement", "rock kg", "assay kg"]
+  section("Assays larger than their load, and not counted", headings, 3, rows)
 }
 
 fn short_removals(mine: Mine, history: History) -> Text {
