@@ -30,10 +30,11 @@ test "amendments are valid, some compete, and the other steps stay as they were"
   expect Set.of(tickets).size < tickets.size == count
 }
 
-test "a long scenario has voids, and corrections of every kind" {
+test "a long scenario has voids, corrections of every kind, and no assays" {
   steps = generate(1, 3, 4, 500, 100).steps
   expect steps.any(step => step.action is :amend(_, :rewrite(:void)))
   expect steps.any(step => step.action is :amend(_, :rewrite(:load(_, _))))
   expect steps.any(step => step.action is :amend(_, :rewrite(:transfer(_, _, _))))
   expect steps.any(step => step.action is :amend(_, :rewrite(:ship(_, _))))
+  expect not steps.any(step => step.action is :amend(_, :assay(_)))
 }

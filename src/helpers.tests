@@ -1,4 +1,5 @@
 // Ways to write and generate records, and to compare a ledger with the model.
+import ./entries { Change }
 import ./ledger { Ledger }
 import ./model { Model, tickets_for }
 import ./ore { Kilograms, Ore }
@@ -62,7 +63,8 @@ pub fn Sketch.step(self, keyed_in_after: Small) -> Step {
 }
 
 // `pick` chooses the ticket, and the sketch gives the step's time and station and the new reading.
-pub data AmendmentSketch { pick: Small, sketch: Sketch, is_void: Bool }
+// If the ticket is a load, `assay` takes that reading's place, and may be more than its rock.
+pub data AmendmentSketch { pick: Small, sketch: Sketch, is_void: Bool, assay: Small? }
 
 // Adds a valid amendment for each sketch that comes after some weighing.
 pub fn with_amendments(steps: [Step], sketches: [AmendmentSketch]) -> List<Step> {
@@ -84,12 +86,14 @@ pub fn with_amendments(steps: [Step], sketches: [AmendmentSketch]) -> List<Step>
       Sketch { ..amendment.sketch, kind }.record(0).movement
     }
 
+    change: Change = if kind is :load and amendment.assay is some(phosphate) {
+      :assay(phosphate)
+    } else {
+      :rewrite(reading)
+    }
+
     ticket = TicketName { station: stamp.station, number: stamp.ticket }
-    all.push(Step {
-      time,
-      station: amendment.sketch.station,
-      action: :amend(ticket, :rewrite(reading)),
-    })
+    all.push(Step { time, station: amendment.sketch.station, action: :amend(ticket, change) })
   }
 
   all

@@ -235,10 +235,11 @@ test "every estimate, revision and table of ore is printed as the model says" (
     expect sections[0].filter(line => not line.contains("late record")) == expected.timeline
     expect sections[1] == expected.piles
     expect sections[2] == expected.revised_shipments
-    extra = if expected.amended_tickets.is_empty() { 0 } else { 1 }
-    if extra == 1 { expect sections[3] == expected.amended_tickets }
-    expect sections[3 + extra] == expected.short_removals
-    expect sections[6 + extra] == expected.balance
+    extra =
+      [expected.amended_tickets, expected.oversized_assays].filter(rows => not rows.is_empty())
+    for at, rows in extra { expect sections[3 + at] == rows }
+    expect sections[3 + extra.size] == expected.short_removals
+    expect sections[6 + extra.size] == expected.balance
   })
 }
 

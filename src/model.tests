@@ -1,5 +1,6 @@
 // A slow, plain model of the mine, written from SPEC.md. It sorts the records and replays them all,
 // and calls none of the program's functions.
+import ./entries { Change }
 import ./ore { Ore }
 import ./records { Movement, Record, Stamp }
 import ./scenario { Step }
@@ -23,26 +24,48 @@ pub fn tickets_for(steps: [Step]) -> List<Record> {
   records
 }
 
-// What each of a ticket's amendments says, with the one that stands last. They go by time, then by
-// station, and then as listed.
-pub fn amendments_to(record: Record, steps: [Step]) -> List<Movement> {
-  var movements = List<Movement>()
+// What each of a ticket's amendments says, with the latest last. They go by time, then by station,
+// and then as listed.
+pub fn amendments_to(record: Record, steps: [Step]) -> List<Change> {
+  var changes = List<Change>()
   for step in steps.sorted_by(step => (step.time, step.station)) {
-    :amend(ticket, :rewrite(movement)) = step.action else continue
+    :amend(ticket, change) = step.action else continue
     if (ticket.station, ticket.number) == (record.stamp.station, record.stamp.ticket) {
-      movements.push(movement)
+      changes.push(change)
     }
   }
 
-  movements
+  changes
 }
 
-// The tickets, as if each had been written as its standing amendment says.
+pub fn latest_assay_of(record: Record, steps: [Step]) -> Int? {
+  var latest: Int? = none
+  for change in amendments_to(record, steps) {
+    if change is :assay(phosphate) { latest = phosphate }
+  }
+
+  latest
+}
+
+// A ticket as its latest correction or void has it, and with its latest assay if that fits.
+pub fn final_reading(record: Record, steps: [Step]) -> Movement {
+  var reading = record.movement
+  for change in amendments_to(record, steps) {
+    if change is :rewrite(movement) { reading = movement }
+  }
+
+  if reading is :load(pile, Ore { rock, .. })
+      and latest_assay_of(record, steps) is some(phosphate)
+      and rock >= phosphate {
+    return :load(pile, Ore { rock, phosphate })
+  }
+
+  reading
+}
+
+// The tickets, as if each had been written as its standing amendments say.
 pub fn amended_tickets_for(steps: [Step]) -> List<Record> {
-  tickets_for(steps).map(record => Record {
-    ..record,
-    movement: amendments_to(record, steps).last() else record.movement,
-  })
+  tickets_for(steps).map(record => Record { ..record, movement: final_reading(record, steps) })
 }
 
 pub fn replay_everything(unsorted: [Record], pile_count: Size) -> Model {

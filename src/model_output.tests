@@ -1,7 +1,10 @@
 // What the command should print about ore, if each weighing or amendment reaches every station
 // before the next one is made. It replays everything after each step, and calls none of the
 // program's functions.
-import ./model { Model, amended_tickets_for, amendments_to, replay_everything, tickets_for }
+import ./model {
+  Model, amended_tickets_for, amendments_to, final_reading, latest_assay_of, replay_everything,
+  tickets_for,
+}
 import ./ore { Ore }
 import ./records { Movement, Record, Stamp }
 import ./scenario { Mine, Scenario, Step }
@@ -11,7 +14,8 @@ pub data Output {
   timeline: List<Text>,
   piles: List<Text>,
   revised_shipments: List<Text>,
-  amended_tickets: List<Text>,  // This is empty if the table is left out.
+  amended_tickets: List<Text>,   // This is empty if the table is left out.
+  oversized_assays: List<Text>,  // So is this.
   short_removals: List<Text>,
   balance: List<Text>,
 }
@@ -28,12 +32,12 @@ pub fn on_a_calm_network(scenario: Scenario) -> Output {
   steps = scenario.steps.sorted_by(step => step.time)
   var estimates = Estimates(), timeline = List<Text>()
   for index, step in steps {
-    if step.action is :amend(amended, :rewrite(movement)) {
+    if step.action is :amend(amended, change) {
       target = "{mine.stations[amended.station]}#{amended.number}"
-      said = if movement == :void {
-        "voids {target}"
-      } else {
-        "corrects {target} to {as_keyed(mine, movement)}"
+      said = match change {
+        :rewrite(:void) => "voids {target}"
+        :rewrite(movement) => "corrects {target} to {as_keyed(mine, movement)}"
+        :assay(phosphate) => "assays {target} at {phosphate}"
       }
 
       timeline.push("{clock(step.time)} [{mine.stations[step.station]}] {said}")
@@ -69,6 +73,7 @@ pub fn on_a_calm_network(scenario: Scenario) -> Output {
     piles: section("Piles", "pile rock kg phosphate kg grade", piles),
     revised_shipments: revised_shipments(mine, final, tickets_for(steps), estimates),
     amended_tickets: amended_tickets(mine, steps),
+    oversized_assays: oversized_assays(mine, final, steps),
     short_removals: short_removals(mine, final),
     balance: balance(final),
   }
@@ -171,13 +176,28 @@ fn amended_tickets(mine: Mine, steps: [Step]) -> List<Text> {
   var rows = List<Text>()
   for record in replay_everything(tickets_for(steps), mine.piles.size).records {
     amendments = amendments_to(record, steps)
-    now = amendments.last() else continue
+    if amendments.is_empty() { continue }
+    now = final_reading(record, steps)
     readings = "{as_keyed(mine, record.movement)} {as_keyed(mine, now)}"
     rows.push("{name(mine, record)} {clock(record.stamp.time)} {readings} {amendments.size}")
   }
 
   if rows.is_empty() { return [] }
   section("Amended tickets", "ticket weighed first keyed now amendments", rows)
+}
+
+fn oversized_assays(mine: Mine, model: Model, steps: [Step]) -> List<Text> {
+  var rows = List<Text>()
+  for record in model.records {
+    assay = latest_assay_of(record, steps) else continue
+    if record.movement is :load(_, ore) and ore.phosphate != assay {
+      rows.push("{ticket(mine, record)} {ore.rock.with_commas()} {assay.with_commas()}")
+    }
+  }
+
+  if rows.is_empty() { return [] }
+  title = "Assays larger than their load, and not counted"
+  section(title, "ticket weighed movement rock kg assay kg", rows)
 }
 
 fn short_removals(mine: Mine, model: Model) -> List<Text> {

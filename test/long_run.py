@@ -3,6 +3,7 @@
 # the tables that it prints with an independent replay of the scenario file.
 import collections
 import os
+import random
 import re
 import subprocess
 
@@ -16,7 +17,22 @@ def clock(time):
     return [int(part) for part in time.split(":")]
 
 
-# Returns each ticket with all its readings, from the one first keyed to the one that stands.
+# Has the lab assay that many loads, within three days. A few assays are more than their load's rock.
+def with_assays(scenario, count):
+    lines = [line.split() for line in scenario.splitlines()]
+    tickets, loads, rng = collections.Counter(), [], random.Random(1)
+    for time, station, kind, *_ in lines[2:]:
+        tickets[station] += kind in ("load", "transfer", "ship")
+        if kind == "load":
+            loads.append((clock(time)[0], f"{station}#{tickets[station]}"))
+    steps = []
+    for hour, ticket in rng.choices(loads, k=count):
+        time, station = f"{hour + rng.randint(1, 72)}:00:00", rng.choice(lines[0][1:])
+        steps.append(f"{time} {station} assay {ticket} {rng.randint(3000, 25000)}\n")
+    return scenario + "".join(steps)
+
+
+# Returns each ticket as it was first keyed, and then its amendments, with the latest last.
 def weighings_in_order(scenario):
     lines = [line.split() for line in scenario.splitlines()]
     stations = lines[0][1:]
@@ -25,9 +41,9 @@ def weighings_in_order(scenario):
     for time, station, *words in lines[2:]:
         if len(words) == 1:
             continue
-        if words[0] in ("correct", "void"):
+        if words[0] in ("correct", "void", "assay"):
             rank = (clock(time), stations.index(station), len(amendments[words[1]]))
-            amendments[words[1]].append((rank, words[2:] or ["void"]))
+            amendments[words[1]].append((rank, words[2:] if words[0] == "correct" else words[:1] + words[2:]))
             continue
         if words[-2] == "weighed":
             time, words = words[-1], words[:-2]
@@ -40,15 +56,27 @@ def weighings_in_order(scenario):
     }
 
 
+# Returns how a ticket ends up reading, and its latest assay if that's too large to count.
+def final_reading(readings):
+    reading = [words for words in readings if words[0] != "assay"][-1]
+    assays = [words[1] for words in readings if words[0] == "assay"]
+    if not assays or reading == ["void"]:
+        return reading, None
+    if int(assays[-1]) > int(reading[2]):
+        return reading, int(assays[-1])
+    return reading[:3] + assays[-1:], None
+
+
 def replay(scenario, tickets):
     piles = {name: (0, 0) for name in scenario.splitlines()[1].split()[1:]}
     cargoes, shipments, shortfalls = {}, {}, {}
     for ticket, readings in tickets.items():
-        if readings[-1] == ["void"]:
+        reading, _ = final_reading(readings)
+        if reading == ["void"]:
             if readings[0][0] == "ship":
                 shipments[ticket] = (0, 0)
             continue
-        kind, pile, *rest = readings[-1]
+        kind, pile, *rest = reading
         if kind == "load":
             rock, phosphate = map(int, rest)
         else:
@@ -106,8 +134,9 @@ def numbers(cells, side=-1):
     return tuple(int(cell.split(" -> ")[side].replace(",", "")) for cell in cells)
 
 
-def check(*options):
+def check(*options, assays=0):
     scenario = stockpile("random", "--weighings", "100000", "--stations", "4", "--print-scenario", *options)
+    scenario = with_assays(scenario, assays)
     output = stockpile("run", "-", "--loss", "30", input=scenario)
     tickets = weighings_in_order(scenario)
     piles, cargoes, shipments, shortfalls = replay(scenario, tickets)
@@ -121,9 +150,15 @@ def check(*options):
 
     if "--amendments" in options:
         assert [(ticket, row[1:]) for ticket, row in table(output, "Amended tickets").items()] == [
-            (ticket, [" ".join(first), " ".join(later[-1]), f"{len(later):,}"])
+            (ticket, [" ".join(first), " ".join(final_reading([first, *later])[0]), f"{len(later):,}"])
             for ticket, (first, *later) in tickets.items()
             if later
+        ]
+
+    if assays:
+        oversized = {ticket: final_reading(readings)[1] for ticket, readings in tickets.items()}
+        assert [(ticket, numbers(row[3:])[0]) for ticket, row in table(output, "Assays larger").items()] == [
+            (ticket, assay) for ticket, assay in oversized.items() if assay
         ]
 
     revised = table(output, "Revised shipments")
@@ -145,3 +180,4 @@ def check(*options):
 
 check()
 check("--amendments", "20000")
+check("--amendments", "20000", assays=5000)
