@@ -5,7 +5,7 @@ import ./entries { Amendment, Change, Entry, Rank, amendment_series, mentions, t
 import ./history { Interval }
 import ./journal { Counts, Journal, covers, resumes_from }
 import ./ledger { Ledger }
-import ./ore { Kilograms }
+import ./ore { Kilograms, Ore }
 import ./records { Movement, Pile, Record, Stamp, Station, TicketName, Time }
 import ./replay { Replay, reports_changes }
 
@@ -307,38 +307,55 @@ pub fn one_answer_is_enough(take node: Node, take peer: Node) -> ProofOnly<Bool>
   )
 }
 
-// Whether the node has this amendment, and no later one to its ticket. They go by time, then by
-// station, and then in the order that their station keyed them in.
-spec fn Node.upholds(self, amendment: Amendment) -> Bool {
-  @has(:amendment(amendment)) and every other: Amendment {
+spec fn Node.has_for(self, stamp: Stamp, amendment: Amendment) -> Bool {
+  @has(:amendment(amendment))
+    and amendment.ticket.station == stamp.station
+    and amendment.ticket.number == stamp.ticket
+}
+
+// Whether the node has this amendment to this ticket, and no later one of its kind. They go by
+// time, then by station, and then in the order that their station keyed them in.
+spec fn Node.upholds(self, stamp: Stamp, amendment: Amendment) -> Bool {
+  @has_for(stamp, amendment) and every other: Amendment {
     (a, b) = (other.rank, amendment.rank)
-    if @has(:amendment(other)) and other.ticket == amendment.ticket {
+    if @has_for(stamp, other) and (other.change is :assay(_)) == (amendment.change is :assay(_)) {
       (a.time, a.station, a.number) <= (b.time, b.station, b.number)
     }
   }
 }
 
-spec fn amends(amendment: Amendment, stamp: Stamp) -> Bool {
-  amendment.ticket.station == stamp.station and amendment.ticket.number == stamp.ticket
+// Whether the ticket's standing correction or void says this, or it has none and was keyed so.
+spec fn Node.has_as_written(self, first_keyed: Record, written: Movement) -> Bool {
+  (any amendment: Amendment {
+    @upholds(first_keyed.stamp, amendment) and amendment.change == :rewrite(written)
+  })
+    or (written == first_keyed.movement and every amendment: Amendment {
+      not @has_for(first_keyed.stamp, amendment) or amendment.change is :assay(_)
+    })
 }
 
 // Each ticket that a node has is in its figures, in its first place in history. It reads as its
-// standing amendment says, or as first keyed if it has none.
-pub proof fn tickets_read_as_amended(node: Node, first_keyed: Record) {
+// standing correction or void says, or as first keyed if it has none. A load then takes the
+// phosphate of its standing assay, earlier or later, if it has that much rock.
+pub proof fn tickets_read_as_amended(node: Node, first_keyed: Record, written: Movement) {
   require node.has(:weighing(first_keyed))
+  require node.has_as_written(first_keyed, written)
 
   spec records = node.ledger.history.records
+  spec stamp = first_keyed.stamp
 
-  claim every amendment: Amendment {
-    if amends(amendment, first_keyed.stamp)
-        and node.upholds(amendment)
-        and amendment.change is :rewrite(movement) {
-      records.has(Record { stamp: first_keyed.stamp, movement })
-    }
+  claim records.has(Record { stamp, movement: written }) or any amendment: Amendment {
+    node.has_for(stamp, amendment) and amendment.change is :assay(_)
   }
 
-  claim records.has(first_keyed) or any amendment: Amendment {
-    node.has(:amendment(amendment)) and amends(amendment, first_keyed.stamp)
+  claim every amendment: Amendment {
+    if node.upholds(stamp, amendment) and amendment.change is :assay(phosphate) {
+      if written is :load(to, ore) and phosphate <= ore.rock {
+        records.has(Record { stamp, movement: :load(to, Ore { rock: ore.rock, phosphate }) })
+      } else {
+        records.has(Record { stamp, movement: written })
+      }
+    }
   }
 }
 

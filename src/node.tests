@@ -1,4 +1,4 @@
-import ./ore { Ore, no_ore }
+import ./ore { no_ore }
 
 const truckload = Ore { rock: 1000, phosphate: 300 }
 
