@@ -12,6 +12,9 @@ spec fn nothing() -> Amount { Amount { rock: 0, phosphate: 0 } }
 // A removal gets its share of the phosphate, to the nearest kilogram, or else the whole pile.
 pub spec fn share(pile: Amount, wanted: Int) -> Amount {
   opaque
+
+  claim result.rock == if wanted >= pile.rock or wanted < 0 { pile.rock } else { wanted }
+
   if wanted >= pile.rock or wanted < 0 { return pile }
   Amount { rock: wanted, phosphate: (2 * pile.phosphate * wanted + pile.rock) / (2 * pile.rock) }
 }

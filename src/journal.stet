@@ -1,8 +1,8 @@
 // Every weighing and amendment that a node has accepted. It holds each series of entries from 1 up
 // with no gaps, so one count for each series says exactly what it has.
-import ./entries { Amendment, Entry, mentions, series_per_station, ticket_series }
+import ./entries { Amendment, Entry, is_assay, mentions, series_per_station, ticket_series }
 import ./ore { Kilograms }
-import ./records { Record, TicketName }
+import ./records { Record, TicketName, without_phosphate }
 
 // How many entries a journal has from each series.
 pub type Counts = List<Size>
@@ -299,4 +299,15 @@ pub proof fn same_entries_read_alike(a: Journal, b: Journal, ticket: TicketName)
   if b.rewrites.get(ticket) is some(highest) { prove a.has(:amendment(highest)) }
   if a.assays.get(ticket) is some(highest) { prove b.has(:amendment(highest)) }
   if b.assays.get(ticket) is some(highest) { prove a.has(:amendment(highest)) }
+}
+
+// Whatever assays two journals have, a ticket reads the same in both, apart from its phosphate.
+pub proof fn assays_change_only_phosphate(a: Journal, b: Journal, record: Record) {
+  require every entry: Entry { is_assay(entry) or a.has(entry) == b.has(entry) }
+  require a.reads(record)
+  claim b.reading(record.stamp.name()) is some(other)
+    and without_phosphate(other) == without_phosphate(record)
+
+  if a.rewrites.get(record.stamp.name()) is some(highest) { prove b.has(:amendment(highest)) }
+  if b.rewrites.get(record.stamp.name()) is some(highest) { prove a.has(:amendment(highest)) }
 }

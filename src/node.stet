@@ -1,12 +1,14 @@
 // The rules that each station's node follows. A node sends each of its weighings and amendments to
 // every peer once, and makes up for whatever is lost by asking its peers, in turn, for the entries
 // that it lacks.
-import ./entries { Amendment, Change, Entry, Rank, amendment_series, mentions, ticket_series }
+import ./entries {
+  Amendment, Change, Entry, Rank, amendment_series, is_assay, mentions, ticket_series,
+}
 import ./history { Interval }
 import ./journal { Counts, Journal, covers, resumes_from }
 import ./ledger { Ledger }
 import ./ore { Kilograms, Ore }
-import ./records { Movement, Pile, Record, Stamp, Station, TicketName, Time }
+import ./records { Movement, Pile, Record, Stamp, Station, TicketName, Time, without_phosphate }
 import ./replay { Replay, reports_changes }
 
 pub type Body =
@@ -383,6 +385,17 @@ pub proof fn same_records_give_same_figures(a: Node, b: Node) {
   }
 
   ledger.same_records_give_same_figures(a.ledger, b.ledger)
+}
+
+// If one node has a record, another that differs only in its assays has it too, phosphate aside.
+pub proof fn assays_change_only_phosphate(a: Node, b: Node, record: Record) {
+  require every entry: Entry { is_assay(entry) or a.has(entry) == b.has(entry) }
+  require a.ledger.history.records.has(record)
+  claim any other in b.ledger.history.records {
+    without_phosphate(other) == without_phosphate(record)
+  }
+
+  journal.assays_change_only_phosphate(a.disk.journal, b.disk.journal, record)
 }
 
 // A stamp names one place in the journal, so a node never has two records with the same stamp.
