@@ -55,3 +55,56 @@ disconnected doesn't.
    shipments after it. With loads and shipments in turn on one pile, 10,000 of each and 10,000 assays
    take 11 s, 20,000 take 48 s, and I stopped 50,000 after two minutes. README.md's 2 ms for an amended
    ticket leaves this work out. Is that fast enough?
+
+## 2027-01-08, a second look
+
+The memory bug above is still there, and it needs no amendments. I saw no wrong figure, and no other bug.
+
+### What I tried
+- How much history was replayed, which the last review didn't compare. I ran 20,000 generated scenarios
+  against a model of the nodes, on a perfect network, with outages, crashes, paper, backdated tickets,
+  amendments and checkpoint intervals from 1 to 16. Every `gets`, `restarts`, `revises` and `sees` line
+  matched, as did the first estimates, "History replayed" and the counts of messages. The model follows
+  the program's choice of peers and placing of checkpoints, so it doesn't judge those.
+- That a run without assays "prints what it does today, as fast". 3,000 random runs with mixed options
+  printed the same bytes as a build of ce1730c, and three large ones took about the same time and memory.
+- The edges of the options. Files reached through a link or a pipe, odd file names, closed input and
+  output, a scenario cut off at every byte, and Chinese, Arabic and accented names.
+- Large runs: archives keyed in all at once or newest first, 10,000 steps in one second, a link that
+  keeps dropping, delays of a day, and 1,000 stations.
+
+### Bug: a restart with many backdated weighings on paper takes gigabytes too
+The input is 0.8 MB, and has no amendment. A stack of old load tickets turns up while the pit's node is
+down, after the pile has been shipped from.
+
+    awk 'function t(m) { return sprintf("%d:%02d", m / 60, m % 60) }
+    BEGIN {
+      n = 10000
+      print "stations pit port"; print "piles north"; print "0:00 pit load north", 40000 * n, 8000 * n
+      for (i = 1; i <= n; i++) print t(5 * (n + i)), "port ship north 40000"
+      print t(10 * n + 60), "pit crash"
+      for (i = 1; i <= n; i++) print t(10 * n + 60 + i), "pit load north 40000 14000 weighed", t(5 * i)
+    }' > tmp/backdated.txt
+    tmp/main run tmp/backdated.txt --quiet
+
+**The right answer** is the summary, in about the 31 MB that the same file takes without its `pit crash`
+line. The pit keys in the same tickets, and rewinds 10,000 times, either way.
+
+**The program** took 7 GB, and 2.3 GB with `n = 5000`. It finished, and passed its audit. This looks like
+the bug above, so try a fix on both inputs.
+
+### For the owner to decide
+1. **Adding a forgotten step can move an amendment to another load.** Tickets are numbered by their
+   steps' times, wherever those are in the file, and README.md doesn't say so. Take
+   `06:00 pit load north 40000 8000` and `54:00 lab assay pit#1 14000`, and add
+   `05:00 pit load south 40000 9000` at the end. The assay now goes to the south load, and the run exits
+   with 0. A later step with `weighed 05:00` would keep the numbers. Should README.md warn of it?
+2. **A night shift in clock times is reordered without a warning.** `23:50 pit load north 40000 8000`
+   and then `00:10 pit ship north 40000` ships nothing, and is flagged as short. NOTES.md allows steps in
+   any order, and the user has to write `24:10`. Should a step that goes back in time get a warning?
+3. **A file that's cut short in its last number is accepted.** `ship north 40000`, cut to `ship north 400`,
+   ships 400 kg, and the run exits with 0. Should a last line with no line ending get a warning?
+4. **A long crash is slow on the perfect network that README.md's examples use.** The pit is down for
+   50,000 loads, in turn with 50,000 shipments at the port. With `--loss 0 --repeats 0 --delay 0`, each of
+   two peers rewinds once for every load, and the run takes 50 s. With `--delay 1`, or `disconnect` for
+   `crash`, it takes 0.3 s. Sending each ticket by itself looks deliberate. Should paper go in one message?
