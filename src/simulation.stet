@@ -37,7 +37,6 @@ pub type Simulation {
   pub readonly network: Network,
   poll_period: Time,
   next_poll: Time? = none,
-  events: List<Event> = [],
 }
 
 pub fn Simulation.new(scenario: Scenario, settings: Settings) -> Simulation {
@@ -73,16 +72,13 @@ pub fn Simulation.run(edit self, observe: fn(Event)) {
     if @next_poll is none { @next_poll = @now + @poll_period }
 
     if message_due == @now {
-      @deliver()
+      @deliver(observe)
     } else if step_due == @now {
       step = @steps.pop() else never
-      @take_step(step)
+      @take_step(step, observe)
     } else {
       @poll()
     }
-
-    for event in @events { observe(event) }
-    @events.clear()
   }
 }
 
@@ -94,68 +90,68 @@ pub fn Simulation.node(self, station: Station) -> read Node? {
 pub fn Simulation.ledger(self, station: Station) -> read Ledger? { @node(station)?.ledger }
 
 // A step that would change nothing, such as crashing a node that's down, is passed over.
-fn Simulation.take_step(edit self, step: Step) {
+fn Simulation.take_step(edit self, step: Step, observe: fn(Event)) {
   station = step.station
   match step.action {
-    :weigh(weighed_at, movement) => @key_in(station, :weighing(weighed_at, movement))
-    :amend(ticket, change) => @key_in(station, :amendment(step.time, ticket, change))
+    :weigh(weighed_at, movement) => @key_in(station, :weighing(weighed_at, movement), observe)
+    :amend(ticket, change) => @key_in(station, :amendment(step.time, ticket, change), observe)
     :control(:disconnect) => if @network.reaches(station) {
       @network.disconnect(station)
-      @note(station, :disconnected)
+      @note(station, :disconnected, observe)
     }
     :control(:reconnect) => if not @network.reaches(station) {
       @network.reconnect(station)
-      @note(station, :reconnected)
+      @note(station, :reconnected, observe)
     }
-    :control(:crash) => if @sites[station] is :up(_) { @crash(station) }
-    :control(:restart) => if @sites[station] is :down(_, _) { @restart(station) }
-    :control(:show) => @note(station, :shown(@ledger(station)?.yard))
+    :control(:crash) => if @sites[station] is :up(_) { @crash(station, observe) }
+    :control(:restart) => if @sites[station] is :down(_, _) { @restart(station, observe) }
+    :control(:show) => @note(station, :shown(@ledger(station)?.yard), observe)
   }
 }
 
-fn Simulation.key_in(edit self, station: Station, paper: Paper) {
+fn Simulation.key_in(edit self, station: Station, paper: Paper, observe: fn(Event)) {
   match edit @sites[station] {
     :up(node) => match paper {
       :weighing(weighed_at, movement) => {
         (record, reaction) = node.weigh(weighed_at, movement)
         cargo = node.ledger.history.cargo_of(record)
           else panic("a node has its own weighings before any amendment to them")
-        @note(station, :weighed(record, cargo))
-        @react(station, reaction)
+        @note(station, :weighed(record, cargo), observe)
+        @react(station, reaction, observe)
       }
       :amendment(time, ticket, change) => {
         (amendment, reaction) = node.amend(time, ticket, change)
-        @note(station, :amended(amendment))
-        @react(station, reaction)
+        @note(station, :amended(amendment), observe)
+        @react(station, reaction, observe)
       }
     }
     :down(_, waiting) => {
       waiting.push(paper)
-      @note(station, :put_on_paper(paper))
+      @note(station, :put_on_paper(paper), observe)
     }
   }
 }
 
-fn Simulation.crash(edit self, station: Station) {
+fn Simulation.crash(edit self, station: Station, observe: fn(Event)) {
   :up(node) = @sites.remove(station) else panic("only a node that's up can crash")
   @sites.insert(station, :down(node.crash(), []))
-  @note(station, :crashed)
+  @note(station, :crashed, observe)
 }
 
-fn Simulation.restart(edit self, station: Station) {
+fn Simulation.restart(edit self, station: Station, observe: fn(Event)) {
   :down(disk, waiting) = @sites.remove(station) else panic("only a node that's down can restart")
   (node, recovery) = disk.restart()
   @sites.insert(station, :up(node))
-  @note(station, :restarted(recovery))
-  for paper in waiting { @key_in(station, paper) }
+  @note(station, :restarted(recovery), observe)
+  for paper in waiting { @key_in(station, paper, observe) }
 }
 
 // A node that's down never hears the message.
-fn Simulation.deliver(edit self) {
+fn Simulation.deliver(edit self, observe: fn(Event)) {
   message = @network.deliver() else return
   if edit @sites[message.to] is :up(node) {
     reaction = node.receive(message)
-    @react(message.to, reaction)
+    @react(message.to, reaction, observe)
   }
 }
 
@@ -182,12 +178,14 @@ fn Simulation.are_caught_up(self) -> Bool {
   seen.size <= 1
 }
 
-fn Simulation.react(edit self, station: Station, take reaction: Reaction) {
+fn Simulation.react(edit self, station: Station, take reaction: Reaction, observe: fn(Event)) {
   Reaction { messages, replay } = take reaction
   for message in take messages { @network.send(@now, message) }
-  if take replay is some(done) { @note(station, :replayed(done)) }
+  if take replay is some(done) { @note(station, :replayed(done), observe) }
 }
 
-fn Simulation.note(edit self, station: Station, take happening: Happening) {
-  @events.push(Event { time: @now, station, happening })
+// Events mustn't be queued. One can hold a revision of every shipment, and a restart has one for
+// each paper.
+fn Simulation.note(self, station: Station, take happening: Happening, observe: fn(Event)) {
+  observe(Event { time: @now, station, happening })
 }
