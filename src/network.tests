@@ -1,4 +1,6 @@
-fn numbered(number: Size) -> Message { Message { from: 0, to: 1, body: :request([number]) } }
+fn numbered(number: Size) -> Message {
+  Message { from: 0, to: 1, body: Frozen.of(:request([number])) }
+}
 
 // Sends 1,000 messages at once, and returns the numbers of those that arrive.
 fn Network.carry_a_thousand(edit self) -> List<Size> {

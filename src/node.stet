@@ -15,7 +15,9 @@ pub type Body =
   | request(Counts)  // The sender has this many entries from each series, and wants the rest.
   | entries(List<Entry>)
 
-pub data Message { from: Station, to: Station, body: Body }
+// A restart sends all of its paper to every peer at once, so messages that say the same thing share
+// one body.
+pub data Message { from: Station, to: Station, body: Frozen<Body> }
 
 // What a node sends in response to an event, and what it had to replay.
 pub data Reaction { messages: List<Message> = [], replay: Replay? = none }
@@ -60,7 +62,7 @@ spec fn Node.gained_only(self, earlier: Node, added: Entry) -> Bool {
 spec fn Node.tells_every_peer(self, messages: [Message], entry: Entry) -> Bool {
   every peer in 0..@disk.journal.station_count() {
     peer == @disk.station
-      or messages.any(sent => sent.to == peer and sent.body == :entries([entry]))
+      or messages.any(sent => sent.to == peer and sent.body.value == :entries([entry]))
   }
 }
 
@@ -188,7 +190,8 @@ pub fn Node.amend(
 }
 
 fn Node.key_in(edit self, entry: Entry) -> Reaction {
-  messages = @peers().map(peer => @message(peer, :entries([entry])))
+  body = Frozen.of(Body.entries([entry]))
+  messages = @peers().map(peer => @message(peer, body))
   Reaction { messages, replay: @learn([entry]) }
 }
 
@@ -223,7 +226,7 @@ pub fn Node.receive(edit self, message: Message) -> Reaction {
     :request(counts) => {
       lacking = @disk.journal.beyond(counts)
       if lacking.is_empty() { return Reaction {} }
-      Reaction { messages: [@message(message.from, :entries(lacking))] }
+      Reaction { messages: [@message(message.from, Frozen.of(:entries(lacking)))] }
     }
   }
 }
@@ -236,10 +239,10 @@ pub fn Node.poll(edit self) -> Message? {
   if peers.is_empty() { return none }
   peer = peers[(@disk.station + @polls) % peers.size]
   @polls += 1
-  @message(peer, :request(@counts()))
+  @message(peer, Frozen.of(:request(@counts())))
 }
 
-fn Node.message(self, to: Station, take body: Body) -> Message {
+fn Node.message(self, to: Station, take body: Frozen<Body>) -> Message {
   Message { from: @disk.station, to, body }
 }
 
