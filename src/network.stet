@@ -12,8 +12,12 @@ pub data Faults { loss: LossPercent, repeats: Percent, max_delay: u32 }
 // `lost` includes the messages that were sent while either end was cut off.
 pub data Traffic { sent: Size = 0, repeated: Size = 0, lost: Size = 0 }
 
-// `order` settles which comes first of two messages that are due in the same second.
-type InFlight { due: Time, order: Size, message: Message }
+type InFlight {
+  due: Time,
+  order: Size,  // This settles which comes first of two messages that are due in the same second.
+  message: Message,
+  repeat_after: u32? = none,  // A repeat takes no room of its own while the first is on its way.
+}
 
 pub type Network {
   faults: Faults,
@@ -40,12 +44,16 @@ pub fn Network.send(edit self, now: Time, take message: Message) {
     return
   }
 
-  if @rng.below(100) < @faults.repeats {
+  is_repeated = @rng.below(100) < @faults.repeats
+  var flight = InFlight { due: @draw_arrival(now), order: @traffic.sent, message }
+  if is_repeated {
     @traffic.repeated += 1
-    @launch(now, message)
+    other = @draw_arrival(now)
+    flight.repeat_after = u32((other - flight.due).abs())
+    flight.due = min(flight.due, other)
   }
 
-  @launch(now, message)
+  @in_flight.push(flight, is_sooner)
 }
 
 pub fn Network.next_due(self) -> Time? { @in_flight.peek()?.due }
@@ -53,6 +61,10 @@ pub fn Network.next_due(self) -> Time? { @in_flight.peek()?.due }
 // Takes the message that's due next. Returns none if a disconnection has cut it off on the way.
 pub fn Network.deliver(edit self) -> Message? {
   flight = @in_flight.pop(is_sooner) else panic("a message is only delivered when one is due")
+  if flight.repeat_after is some(wait) {
+    @in_flight.push(InFlight { ..flight, due: flight.due + wait, repeat_after: none }, is_sooner)
+  }
+
   if @links(flight.message) { return flight.message }
   @traffic.lost += 1
   none
@@ -60,9 +72,6 @@ pub fn Network.deliver(edit self) -> Message? {
 
 fn Network.links(self, message: Message) -> Bool { @reaches(message.from) and @reaches(message.to) }
 
-fn Network.launch(edit self, now: Time, take message: Message) {
-  due = now + @rng.between(0, @faults.max_delay)
-  @in_flight.push(InFlight { due, order: @traffic.sent, message }, is_sooner)
-}
+fn Network.draw_arrival(edit self, now: Time) -> Time { now + @rng.between(0, @faults.max_delay) }
 
 fn is_sooner(a: InFlight, b: InFlight) -> Bool { (a.due, a.order) < (b.due, b.order) }

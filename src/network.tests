@@ -43,3 +43,15 @@ test "a disconnection at either end stops new messages, and those on their way" 
   network.reconnect(station)
   expect network.carry_a_thousand().size == 1000
 }
+
+test "a repeat has its own delay, and can be cut off after the first has arrived" {
+  var network = Network(Faults { loss: 0, repeats: 100, max_delay: u32.max_value() }, 1)
+  network.send(0, numbered(0))
+  first_due = network.next_due() else panic("nothing is lost")
+  expect network.deliver() == numbered(0)
+  expect network.next_due() is some(due) and first_due < due <= u32.max_value()
+  network.disconnect(1)
+  expect network.deliver() is none
+  expect network.next_due() is none
+  expect network.traffic == Traffic { sent: 1, repeated: 1, lost: 1 }
+}
