@@ -56,6 +56,28 @@ test "the examples with amendments print what's kept beside them" with scenarios
   })
 }
 
+test "a carriage return ends a line, and its comment" with scenarios {
+  (name, input) = each(
+    (
+      "lab-sheet",
+      "stations pit lab\npiles north\n06:00 pit load north 40000 8000\n# lab sheet\r09:00 lab assay pit#1 14000\n",
+    ),
+    (
+      "blend",
+      "stations pit port\rpiles north\r\r06:00 pit load north 40000 8000 # first\r07:00 pit load north 40000 16000\r08:00 port ship north 20000\r",
+    ),
+    (
+      "keyed-twice",
+      "stations pit lab\r\npiles north # one pile\r06:00 pit load north 40000 8000\n07:00 pit load north 10000 1000\r\n08:00 pit ship north 20000\r09:00 lab void pit#2# keyed twice\r10:00 lab assay pit#1 12000\r\n",
+    ),
+  )
+  with_tool(() => {
+    expected = CommandResult { stdout: example_file("{name}.out") }
+    expect run_command("run - {calm}", input: example_file("{name}.txt")) == expected
+    expect run_command("run - {calm}", input: input) == expected
+  })
+}
+
 // Leaves out the spaces that line up the columns.
 fn lines_of(output: Str) -> List<Text> { output.lines().map(line => line.words().list().join(" ")) }
 
@@ -328,6 +350,17 @@ test "input that can't be used exits with 2, and says why" with scenarios {
     for option in ["--loss 100", "--repeats 101", "--delay -1", "--checkpoint-every 0"] {
       expect run_command("run example {option}").exit_code == 2
     }
+  })
+}
+
+test "a refusal counts the lines that carriage returns end" with scenarios {
+  mixed = "stations pit\r\npiles north\r# day shift\n\r06:00 pit load north 40000 8000\r\r\n07:00 pit ship south 1000\n"
+  split_step = "stations pit\npiles north\n06:00 pit load north\r40000 8000\n"
+  with_tool(() => {
+    expect run_command("run -", input: mixed)
+      == refusal("line 7: that pile isn't on the `piles` line")
+    expect run_command("run -", input: split_step)
+      == refusal("line 3: {parser.Problem.bad_action.message}")
   })
 }
 
