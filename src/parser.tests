@@ -152,3 +152,63 @@ test "an assay may be of a void load, and adds nothing to the limit on the loads
   expect problem_with(tickets + "08:00 pit void pit#1\n09:00 pit assay pit#1 9223372036854775807")
     is none
 }
+
+table Ending | text: Str {
+  lf         | "\n"
+  cr         | "\r"
+  cr_lf      | "\r\n"
+}
+
+// Other programs end a line at each of the characters in `other_breaks`.
+table Line     | text: Str                    | is_step: Bool            | problem: Problem? {
+  empty        | ""                           | false                    | none
+  spaces       | " \t"                        | false                    | none
+  comment      | "# note"                     | false                    | none
+  other_breaks | "#\u{b}a\u{c}b\u{1e}c\u{85}d\u{2028}e\u{2029}f" | false | none
+  step         | "08:00 pit\u{c}show"         | true                     | none
+  remarked     | "08:00 pit void pit#1# note" | true                     | none
+  half_step    | "08:00 pit"                  | false                    | :bad_step
+  no_ticket    | "08:00 pit void pit#2"       | false                    | :unknown_ticket
+}
+
+fn file_of(lines: [(Str, Ending)], is_last_ended: Bool) -> Text {
+  var text = ""
+  for at, (line, ending) in lines {
+    text.add(line)
+
+    // A CR and then an LF would be one ending, so this keeps them apart.
+    if ending is :lf and text.ends_with("\r") { text.add(" ") }
+    if is_last_ended or at < lines.size - 1 { text.add(ending.text) }
+  }
+
+  text
+}
+
+test "whatever the endings, each line is read once, and a refusal gives its number" (
+  first_ending: Ending,
+  lines: List<(Line, Ending)>,
+) {
+  start = ["stations pit", "piles north", "07:00 pit ship north 1"]
+  rest = if each(false, true) { lines } else { lines.filter(((line, _)) => line.problem is none) }
+  text = file_of(
+    start.map(line => (line, first_ending)) + rest.map(((line, ending)) => (line.text, ending)),
+    is_last_ended: each(true, false),
+  )
+
+  // Tickets are checked once every line has been read.
+  for problem in [Problem.bad_step, :unknown_ticket] {
+    at = rest.find_where(((line, _)) => line.problem == problem) else continue
+    expect parse(text) fails InvalidLine { line_number: start.size + at + 1, problem }
+    return
+  }
+
+  expect parse(text).steps.size == 1 + rest.count(((line, _)) => line.is_step)
+  expect parse(text) == parse((start + rest.map(((line, _)) => line.text)).join("\n"))
+}
+
+test "whatever the endings, a missing `piles` line is expected just after the last" {
+  (first, second) = (each(Ending.all), each(Ending.all))
+  text =
+    file_of([("stations a", first), ("", second), ("#", first)], is_last_ended: each(true, false))
+  expect parse(text) fails InvalidLine { line_number: 4, problem: :no_piles }
+}
