@@ -40,7 +40,10 @@ type Parser {
 
 pub fn parse(text: Str) -> Scenario {
   var parser = Parser {}
-  lines = text.trim_prefix("\u{feff}").lines()
+
+  // `lines` doesn't end a line at a bare CR.
+  unified = text.replace("\r\n", "\n").replace("\r", "\n")
+  lines = unified.trim_prefix("\u{feff}").lines()
   for index, line in lines {
     words = without_comment(line, is_step: not parser.piles.is_empty()).words().list()
     if words.is_empty() { continue }
