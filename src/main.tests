@@ -49,6 +49,9 @@ test "the examples with amendments print what's kept beside them" with scenarios
     "assay-void",
     "assay-on-paper",
     "assay-heaviest",
+    "backdated-on-paper",
+    "assay-oversized",
+    "renumbered",
   )
   with_tool(() => {
     expect run_command("run - {calm}", input: example_file("{name}.txt"))
