@@ -1,12 +1,7 @@
 # Notes
 
 ## Open questions
-- What should an assay do if it's more than its load's rock? The ticket for assays has it count, and
-  doesn't refuse it, but rule 2 allows no more phosphate than rock. It needn't be the lab's mistake: a
-  later correction can lower the rock, or a station can still lack the correction that raised it. For now
-  the assay is kept but doesn't count, and the load has the phosphate of its standing correction, or as
-  first keyed, and not that of an earlier assay. It counts once a correction makes room for it. If it
-  still doesn't fit at the end, the summary lists it, and the run exits with 0. Should that be refused?
+None.
 
 ## Rules that must always hold
 1. No kilogram of rock or of phosphate is made or lost. What leaves one pile reaches the next pile or
@@ -33,6 +28,9 @@
     and every shipment that it changes is reported.
 12. An assay changes no weight of rock and no flag, at any station. It's an amendment, so by rules 10 and
     11 none is lost, and every shipment that one changes is reported.
+13. What waits on paper takes about as much memory as it does when it's keyed in at once. A run takes no
+    more than about twice what it does without the crash, with or without `--quiet`.
+14. A scenario gives the same output, or the same refusal, whichever of the three endings its lines have.
 
 ## Other rules
 - A removal that's larger than its pile takes all that the pile holds, and is short by the rest. A load
@@ -77,6 +75,10 @@
 - An amendment that waited on paper ranks by its step's time, and not by the restart's.
 - Assays rank only against assays, and corrections and voids only against each other. An assay doesn't
   revive a void ticket, and counts once a correction does.
+- An assay that's more than its load's rock isn't refused. It's kept but doesn't count, and the load has
+  the phosphate of its standing correction, or as first keyed, and not that of an earlier assay. It counts
+  once a correction makes room for it. If it still doesn't fit at the end, the summary lists it, and the
+  run exits with 0.
 - An assay's ticket has to be a load as first keyed. An assay adds nothing to the limit on all the loads.
 - A correction that moves a ticket to other piles and leaves its figures alone isn't a revision. It shows
   in "Amended tickets", as does a ticket that ends up reading as it was first keyed.

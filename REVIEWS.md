@@ -1,5 +1,7 @@
 # Reviews
 
+The bugs in the two reviews of 2027-01-08 are fixed, and their questions are settled in NOTES.md and README.md.
+
 ## 2027-01-08, after assays
 
 One bug, in the use of memory. I saw no wrong figure.
