@@ -10,19 +10,23 @@ def clock(minute):
     return f"{minute // 60}:{minute % 60:02}"
 
 
-# A child's peak starts at this script's own, about 14 MB, so a small run would show nothing.
-def peak_memory(lines, options):
-    with open("scenario", "w") as file:
+def start(name, lines, options):
+    with open(name, "w") as file:
         file.writelines(f"{line}\n" for line in lines)
-    child = subprocess.Popen([os.environ["PROGRAM"], "run", "scenario", *options], stdout=subprocess.DEVNULL)
+    return subprocess.Popen([os.environ["PROGRAM"], "run", name, *options], stdout=subprocess.DEVNULL)
+
+
+# A child's peak starts at this script's own, about 14 MB, so a small run would show nothing.
+def peak_memory(child):
     _, status, usage = os.wait4(child.pid, 0)
     assert status == 0
     return usage.ru_maxrss
 
 
 def check(title, lines, options):
-    at_once = peak_memory((line for line in lines if not line.endswith(" crash")), options)
-    on_paper = peak_memory(lines, options)
+    without_crashes = (line for line in lines if not line.endswith(" crash"))
+    children = start("at-once", without_crashes, options), start("on-paper", lines, options)
+    at_once, on_paper = map(peak_memory, children)
     assert on_paper <= 2.2 * at_once, f"{title} {options}: {on_paper / at_once:.1f} times the memory"
 
 
