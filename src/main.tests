@@ -59,6 +59,36 @@ test "the examples with amendments print what's kept beside them" with scenarios
   })
 }
 
+const case_files = embed "../test/cases/"
+
+fn case_file(name: Str) -> Text {
+  (_, bytes) = case_files.first_where(file => file.0 == name) else panic("there's no such case")
+  bytes.utf8_lossy()
+}
+
+test "the corner cases print what's kept beside them" with scenarios {
+  (name, options) = each(
+    ("half-kilogram", "--quiet"),
+    ("night-shift", ""),
+    ("idle-steps", ""),
+    ("other-pile-spared", "--checkpoint-every 2"),
+    ("moved-shipment", ""),
+    ("room-for-assay", ""),
+  )
+  with_tool(() => {
+    expect run_command("run - {calm} {options}", input: case_file("{name}.txt"))
+      == CommandResult { stdout: case_file("{name}.out") }
+  })
+}
+
+test "a seed keeps giving the same random run" with scenarios {
+  command = "random --seed 7 --piles 2 --weighings 12 --amendments 4"
+  with_tool(() => {
+    expect run_command("{command} --loss 30 --repeats 50 --delay 600")
+      == CommandResult { stdout: case_file("random-seed-7.out") }
+  })
+}
+
 test "a carriage return ends a line, and its comment" with scenarios {
   (name, input) = each(
     (
@@ -408,6 +438,14 @@ test "a bad assay exits with 2, and gives its line" with scenarios {
   start = "stations pit lab port\npiles north south blend\n06:00 pit load north 40000 8000\n"
   with_tool(() => {
     expect run_command("run -", input: "{start}{steps}") == refusal(message)
+  })
+}
+
+test "a mistake on a later line is reported before an unknown ticket" with scenarios {
+  input = "stations pit\npiles north\n06:00 pit void pit#1\n07:00 pit transfer north north 1000\n"
+  with_tool(() => {
+    expect run_command("run -", input: input)
+      == refusal("line 4: a transfer needs two different piles")
   })
 }
 
