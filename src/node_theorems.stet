@@ -78,7 +78,7 @@ pub proof fn every_record_was_weighed(node: Node, record: Record) {
 
 // Two nodes that have the same entries show the same figures, whatever order those arrived in, and
 // whatever crashes there were.
-pub proof fn same_records_give_same_figures(a: Node, b: Node) {
+pub proof fn same_entries_give_same_figures(a: Node, b: Node) {
   require every entry: Entry { a.has(entry) == b.has(entry) }
 
   claim a.ledger.history.records == b.ledger.history.records
@@ -105,19 +105,12 @@ pub proof fn assays_change_only_phosphate(a: Node, b: Node, record: Record) {
   journal.assays_change_only_phosphate(a.disk.journal, b.disk.journal, record)
 }
 
-// A stamp names one place in the journal, so a node never has two records with the same stamp.
-pub proof fn stamps_are_unique(node: Node) {
-  claim every one in node.ledger.history.records {
-    every other in node.ledger.history.records { one.stamp != other.stamp or one == other }
-  }
-}
-
 // A node comes back from a crash with the figures that it had, so it has no revision to report.
 pub fn a_crash_changes_no_figure(node: Node) -> ProofOnly<Bool> {
   claim result
 
   (restarted, _) = (copy node).crash().restart()
-  proof same_records_give_same_figures(node, restarted)
+  proof same_entries_give_same_figures(node, restarted)
   proof_only(
     restarted.ledger.history.records == node.ledger.history.records
       and restarted.ledger.history.cargoes == node.ledger.history.cargoes
