@@ -2,7 +2,7 @@
 import ./history { History, Interval }
 import ./ore { Ore }
 import ./records { Pile, Record, is_in_order, is_merged }
-import ./replay { Replay, reports_changes }
+import ./replay { Replay, late_among, reports_changes }
 import ./yard { Yard }
 
 pub type Ledger { pub readonly history: History, pub readonly yard: Yard }
@@ -37,12 +37,7 @@ pub fn Ledger.merge(edit self, take arrivals: List<Record>) -> Replay? {
   // record that reads as it did isn't late.
   claim if result is some(done) {
     known = old @history.records
-    done.rewound_only_for(
-      (old arrivals).filter(
-        arrival => not known.has(arrival) and known.any(other => arrival.stamp <= other.stamp)
-      ),
-      known,
-    )
+    done.rewound_only_for(late_among(old arrivals, known), known)
   }
 
   in_order = @news_in(arrivals)

@@ -11,7 +11,7 @@ import ./journal { Counts, Journal, covers, resumes_from }
 import ./ledger { Ledger }
 import ./ore { Kilograms, Ore }
 import ./records { Movement, Pile, Record, Stamp, Station, TicketName, Time, without_phosphate }
-import ./replay { Replay, reports_changes }
+import ./replay { Replay, late_among, reports_changes }
 
 pub type Body =
   | request(Counts)  // The sender has this many entries from each series, and wants the rest.
@@ -101,7 +101,7 @@ pub fn Node.entries(self) -> List<Entry> {
 // Gives a weighing the station's next ticket number.
 pub fn Node.weigh(edit self, time: Time, movement: Movement) -> (Record, Reaction) {
   claim result.1.reports(old self, self)
-  claim result.1.spares_other_piles(old self, self)
+  claim spares_other_piles(result.1.replay, old @ledger, @ledger)
   claim @vouches_for(result.1.messages)
   claim result.0.movement == movement
   claim result.0.stamp.time == time and result.0.stamp.station == @disk.station
@@ -123,7 +123,7 @@ pub fn Node.amend(
   change: Change,
 ) -> (Amendment, Reaction) {
   claim result.1.reports(old self, self)
-  claim result.1.spares_other_piles(old self, self)
+  claim spares_other_piles(result.1.replay, old @ledger, @ledger)
   claim @vouches_for(result.1.messages)
   claim result.0.ticket == ticket and result.0.change == change
   claim result.0.rank.time == time and result.0.rank.station == @disk.station
@@ -152,7 +152,7 @@ fn Node.key_in(edit self, entry: Entry) -> Reaction {
 
 pub fn Node.receive(edit self, message: Message) -> Reaction {
   claim result.reports(old self, self)
-  claim result.spares_other_piles(old self, self)
+  claim spares_other_piles(result.replay, old @ledger, @ledger)
   claim @vouches_for(result.messages)
 
   // A node learns only what it's sent.
@@ -209,10 +209,7 @@ fn Node.peers(self) -> List<Station> {
 
 fn Node.learn(edit self, entries: [Entry]) -> Replay? {
   claim reports_changes(result?.revisions else [], old @ledger.history, @ledger.history)
-  claim if result is some(done) {
-    done.rewound_only_changes(old @ledger.history, @ledger.history)
-  }
-
+  claim spares_other_piles(result, old @ledger, @ledger)
   claim @disk.journal.took_in(old @disk.journal, entries)
   claim if entries is [entry] and (old @disk.journal).awaits(entry) { @has(entry) }
 
@@ -241,9 +238,7 @@ fn catch_up(edit ledger: Ledger, journal: Journal, news: [Entry]) -> Replay? {
 
   claim every record: Record { ledger.history.records.has(record) == journal.reads(record) }
   claim reports_changes(result?.revisions else [], old ledger.history, ledger.history)
-  claim if result is some(done) {
-    done.rewound_only_changes(old ledger.history, ledger.history)
-  }
+  claim spares_other_piles(result, old ledger, ledger)
 
   ledger.merge(journal.readings(news))
 }

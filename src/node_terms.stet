@@ -22,13 +22,12 @@ pub spec fn Reaction.reports(self, before: Node, after: Node) -> Bool {
   reports_changes(@replay?.revisions else [], before.ledger.history, after.ledger.history)
 }
 
-// Whether the reaction left alone every pile that no change reached.
-spec fn Reaction.spares_other_piles(self, before: Node, after: Node) -> Bool {
-  if @replay is some(done) {
-    done.rewound_only_changes(before.ledger.history, after.ledger.history)
-  } else {
-    true
-  }
+// Whether the replay that led from `before` to `after` left alone every pile that no late record
+// reached.
+spec fn spares_other_piles(replay: Replay?, before: Ledger, after: Ledger) -> Bool {
+  done = replay else return true
+  known = before.history.records
+  done.rewound_only_for(late_among(after.history.records, known), known)
 }
 
 // Whether each message is from this node, and holds only entries that it has.

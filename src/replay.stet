@@ -53,22 +53,19 @@ pub spec fn involves(record: Record, pile: Pile) -> Bool {
   }
 }
 
+// Picks the late ones: those that aren't known as they read, and don't come after all that are.
+pub spec fn late_among(records: [Record], known: [Record]) -> [Record] {
+  records.filter(
+    record => not known.has(record) and known.any(other => record.stamp <= other.stamp)
+  )
+}
+
 // Whether each pile that was rewound is named by a late record, by a known one that it replaces,
 // or by one whose figures changed.
 pub spec fn Replay.rewound_only_for(self, late: [Record], known: [Record]) -> Bool {
   every pile in @piles {
     late.any(record => involves(record, pile))
       or known.any(record => has_stamp(late, record.stamp) and involves(record, pile))
-      or @revisions.any(revision => involves(revision.record, pile))
-  }
-}
-
-// Whether each pile that was rewound is named by a reading that came or went between the two
-// histories, or by a ticket whose figures changed.
-pub spec fn Replay.rewound_only_changes(self, before: History, after: History) -> Bool {
-  every pile in @piles {
-    after.records.any(record => involves(record, pile) and not before.records.has(record))
-      or before.records.any(record => involves(record, pile) and not after.records.has(record))
       or @revisions.any(revision => involves(revision.record, pile))
   }
 }
