@@ -1,8 +1,10 @@
 // Proves that an assay changes no weight of rock and no flag.
-import ./entries { Entry, is_assay }
+import ./entries { Entry }
 import ./full_replay { carried, contents }
+import ./journal { Journal }
 import ./node { Node }
-import ./records { Pile, Record, without_phosphate }
+import ./ore { Ore }
+import ./records { Pile, Record }
 
 // Two nodes that differ only in their assays have the same rock in every pile, and the same rock
 // and flag on every ticket. That covers one node before and after an assay, and at any time later.
@@ -30,6 +32,16 @@ pub proof fn assays_change_no_rock_and_no_flag(a: Node, b: Node) {
   }
 }
 
+spec fn is_assay(entry: Entry) -> Bool {
+  entry is :amendment(amendment) and amendment.change is :assay(_)
+}
+
+// All of a record that an assay has to leave alone.
+spec fn without_phosphate(record: Record) -> Record {
+  :load(to, ore) = record.movement else return record
+  Record { stamp: record.stamp, movement: :load(to, Ore { rock: ore.rock, phosphate: 0 }) }
+}
+
 spec fn differ_only_in_phosphate(a: [Record], b: [Record]) -> Bool {
   a.size == b.size
     and every at in 0..a.size { without_phosphate(a[at]) == without_phosphate(b[at]) }
@@ -42,14 +54,27 @@ proof fn records_line_up(a: Node, b: Node) {
   spec ours = a.ledger.history.records.map(record => without_phosphate(record))
   spec theirs = b.ledger.history.records.map(record => without_phosphate(record))
   prove every record in a.ledger.history.records { theirs.has(without_phosphate(record)) } by {
-    node.assays_change_only_phosphate(a, b, record)
+    assays_change_only_phosphate(a.journal(), b.journal(), record)
   }
 
   prove every record in b.ledger.history.records { ours.has(without_phosphate(record)) } by {
-    node.assays_change_only_phosphate(b, a, record)
+    assays_change_only_phosphate(b.journal(), a.journal(), record)
   }
 
   same_members_sorted(ours, theirs, (one, other) => one.stamp < other.stamp)
+}
+
+// Whatever assays two journals have, a ticket reads the same in both, apart from its phosphate.
+proof fn assays_change_only_phosphate(a: Journal, b: Journal, record: Record) {
+  require every entry: Entry { is_assay(entry) or a.has(entry) == b.has(entry) }
+  require a.reads(record)
+
+  spec ticket = record.stamp.name()
+
+  claim b.reading(ticket) is some(other) and without_phosphate(other) == without_phosphate(record)
+
+  if a.standing_rewrite(ticket) is some(standing) { prove b.has(:amendment(standing)) }
+  if b.standing_rewrite(ticket) is some(standing) { prove a.has(:amendment(standing)) }
 }
 
 // How much rock a movement carries never depends on phosphate.

@@ -51,7 +51,3 @@ pub fn Entry.ticket(self) -> TicketName {
 pub spec fn mentions(entries: [Entry], ticket: TicketName) -> Bool {
   any entry in entries { entry.ticket() == ticket }
 }
-
-pub spec fn is_assay(entry: Entry) -> Bool {
-  entry is :amendment(amendment) and amendment.change is :assay(_)
-}

@@ -1,8 +1,8 @@
 // Every weighing and amendment that a node has accepted. It holds each series of entries from 1 up
 // with no gaps, so one count for each series says exactly what it has.
-import ./entries { Amendment, Entry, is_assay, mentions, series_per_station, ticket_series }
+import ./entries { Amendment, Entry, mentions, series_per_station, ticket_series }
 import ./ore { Kilograms }
-import ./records { Record, TicketName, without_phosphate }
+import ./records { Record, TicketName }
 
 // How many entries a journal has from each series.
 pub type Counts = List<Size>
@@ -46,6 +46,11 @@ pub spec fn Journal.has(self, entry: Entry) -> Bool { holds(@by_series, entry) }
 
 // Whether the journal has this ticket, and it now reads like this.
 pub spec fn Journal.reads(self, record: Record) -> Bool { @reading(record.stamp.name()) == record }
+
+// A ticket's latest correction or void.
+pub spec fn Journal.standing_rewrite(self, ticket: TicketName) -> Amendment? {
+  @rewrites.get(ticket)
+}
 
 // Whether the journal has an entry beyond these counts that issues or amends this ticket.
 pub spec fn Journal.has_news_of(self, ticket: TicketName, counts: [Size]) -> Bool {
@@ -299,15 +304,4 @@ pub proof fn same_entries_read_alike(a: Journal, b: Journal, ticket: TicketName)
   if b.rewrites.get(ticket) is some(highest) { prove a.has(:amendment(highest)) }
   if a.assays.get(ticket) is some(highest) { prove b.has(:amendment(highest)) }
   if b.assays.get(ticket) is some(highest) { prove a.has(:amendment(highest)) }
-}
-
-// Whatever assays two journals have, a ticket reads the same in both, apart from its phosphate.
-pub proof fn assays_change_only_phosphate(a: Journal, b: Journal, record: Record) {
-  require every entry: Entry { is_assay(entry) or a.has(entry) == b.has(entry) }
-  require a.reads(record)
-  claim b.reading(record.stamp.name()) is some(other)
-    and without_phosphate(other) == without_phosphate(record)
-
-  if a.rewrites.get(record.stamp.name()) is some(highest) { prove b.has(:amendment(highest)) }
-  if b.rewrites.get(record.stamp.name()) is some(highest) { prove a.has(:amendment(highest)) }
 }

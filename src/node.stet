@@ -3,14 +3,12 @@
 // that it lacks.
 part node_terms, node_theorems
 
-import ./entries {
-  Amendment, Change, Entry, Rank, amendment_series, is_assay, mentions, ticket_series,
-}
+import ./entries { Amendment, Change, Entry, Rank, amendment_series, mentions, ticket_series }
 import ./history { Interval }
 import ./journal { Counts, Journal, covers, resumes_from }
 import ./ledger { Ledger }
 import ./ore { Kilograms, Ore }
-import ./records { Movement, Pile, Record, Stamp, Station, TicketName, Time, without_phosphate }
+import ./records { Movement, Pile, Record, Stamp, Station, TicketName, Time }
 import ./replay { Replay, late_among, reports_changes }
 
 pub type Body =

@@ -1,6 +1,8 @@
 // The terms that the claims in node.stet are written in. None of this runs.
 part of node
 
+pub spec fn Node.journal(self) -> Journal { @disk.journal }
+
 pub spec fn Node.has(self, entry: Entry) -> Bool { @disk.journal.has(entry) }
 
 // Whether this entry is new since `earlier`, and nothing else is.

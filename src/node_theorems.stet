@@ -94,17 +94,6 @@ pub proof fn same_entries_give_same_figures(a: Node, b: Node) {
   ledger.same_records_give_same_figures(a.ledger, b.ledger)
 }
 
-// If one node has a record, another that differs only in its assays has it too, phosphate aside.
-pub proof fn assays_change_only_phosphate(a: Node, b: Node, record: Record) {
-  require every entry: Entry { is_assay(entry) or a.has(entry) == b.has(entry) }
-  require a.ledger.history.records.has(record)
-  claim any other in b.ledger.history.records {
-    without_phosphate(other) == without_phosphate(record)
-  }
-
-  journal.assays_change_only_phosphate(a.disk.journal, b.disk.journal, record)
-}
-
 // A node comes back from a crash with the figures that it had, so it has no revision to report.
 pub fn a_crash_changes_no_figure(node: Node) -> ProofOnly<Bool> {
   claim result

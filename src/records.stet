@@ -103,9 +103,3 @@ pub fn Movement.applied_to(self, pile: Pile, held: Ore, cargo: Ore) -> Ore {
   left = if @source() == pile { held.minus(cargo) } else { held }
   if @target() == pile { left.plus(cargo) } else { left }
 }
-
-// All of a record that an assay has to leave alone.
-pub spec fn without_phosphate(record: Record) -> Record {
-  :load(to, ore) = record.movement else return record
-  Record { stamp: record.stamp, movement: :load(to, Ore { rock: ore.rock, phosphate: 0 }) }
-}
