@@ -11,7 +11,7 @@ test "the audit notices a weighing that's missing, extra or different" {
   weighing = load(1, 0, 100, 30)
   expect disagreeing_stations(scenario.mine, simulation, [weighing], []) == [0, 1]
 
-  simulation.run(_ => {})
+  simulation.run()
   expect disagreeing_stations(scenario.mine, simulation, [weighing], []).is_empty()
   expect disagreeing_stations(scenario.mine, simulation, [], []) == [0, 1]
   expect disagreeing_stations(scenario.mine, simulation, [load(1, 0, 100, 31)], []) == [0, 1]
@@ -57,7 +57,7 @@ test "the audit notices an amendment that's missing, extra or different, even if
 
   faults = Faults { loss: 0, repeats: 0, max_delay: 0 }
   var simulation = Simulation(scenario, Settings { seed: 1, faults, checkpoint_interval: 1 })
-  simulation.run(_ => {})
+  simulation.run()
   weighings = weighings_of(scenario)
   [outranked, standing] = amendments_of(scenario) else panic("there are two")
   expect disagreeing_stations(scenario.mine, simulation, weighings, [outranked, standing])

@@ -7,8 +7,8 @@ import ./generator { PileCount, StationCount }
 import ./history { Interval }
 import ./network { Faults, LossPercent, Percent }
 import ./parser
-import ./scenario { Scenario }
-import ./simulation { Settings, Simulation }
+import ./scenario { Mine, Scenario }
+import ./simulation { Event, Observer, Settings, Simulation }
 import ./summary
 import ./tally { Tally }
 import ./timeline
@@ -53,18 +53,26 @@ fn read_scenario(file: cli.FileOrDash) -> Scenario {
   }
 }
 
+// Prints the timeline, and keeps the tally for the summary.
+type Reporter { mine: Mine, is_quiet: Bool, tally: Tally }
+
+Reporter is Observer {
+  fn observe(edit self, event: Event) {
+    @tally.note(event)
+    if @is_quiet { return }
+    for line in timeline.lines(@mine, event) { Console.print(line) }
+  }
+}
+
 fn simulate(scenario: Scenario, options: Options) -> u8 {
   mine = scenario.mine
-  var simulation = Simulation(scenario, options.settings()), tally = Tally(mine.stations.size)
-  simulation.run(event => {
-    tally.note(event)
-    if options.quiet { return }
-    for line in timeline.lines(mine, event) { Console.print(line) }
-  })
+  var simulation = Simulation(scenario, options.settings())
+  var reporter = Reporter { mine, is_quiet: options.quiet, tally: Tally(mine.stations.size) }
+  with Observer = edit reporter { simulation.run() }
 
   node = simulation.node(0) else panic("every station is up when a simulation ends")
   if not options.quiet { Console.print("") }
-  Console.print(summary.text(mine, node, tally, simulation.network.traffic))
+  Console.print(summary.text(mine, node, reporter.tally, simulation.network.traffic))
   report_audit(scenario, simulation)
 }
 

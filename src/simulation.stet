@@ -25,6 +25,12 @@ pub type Happening =
 
 pub data Event { time: Time, station: Station, happening: Happening }
 
+// Gets each event as it happens. Events mustn't be queued, since one can hold a revision of every
+// shipment, and a restart can have one of those for each step that waited on paper.
+pub port Observer {
+  observe(event: Event)
+}
+
 // Trucks keep coming while a node is down. Their tickets, and any amendments, are keyed in when it
 // restarts.
 pub type Paper = weighing(Time, Movement) | amendment(Time, TicketName, Change)
@@ -64,7 +70,7 @@ pub fn Simulation.new(scenario: Scenario, settings: Settings) -> Simulation {
 }
 
 // Runs until the scenario is over and every node has every weighing and amendment.
-pub fn Simulation.run(edit self, observe: fn(Event)) {
+pub fn Simulation.run(edit self) {
   loop {
     step_due = @steps.last()?.time
     message_due = @network.next_due()
@@ -72,10 +78,10 @@ pub fn Simulation.run(edit self, observe: fn(Event)) {
     if @next_poll is none { @next_poll = @now + @poll_period }
 
     if message_due == @now {
-      @deliver(observe)
+      @deliver()
     } else if step_due == @now {
       step = @steps.pop() else never
-      @take_step(step, observe)
+      @take_step(step)
     } else {
       @poll()
     }
@@ -90,68 +96,68 @@ pub fn Simulation.node(self, station: Station) -> read Node? {
 pub fn Simulation.ledger(self, station: Station) -> read Ledger? { @node(station)?.ledger }
 
 // A step that would change nothing, such as crashing a node that's down, is passed over.
-fn Simulation.take_step(edit self, step: Step, observe: fn(Event)) {
+fn Simulation.take_step(edit self, step: Step) {
   station = step.station
   match step.action {
-    :weigh(weighed_at, movement) => @key_in(station, :weighing(weighed_at, movement), observe)
-    :amend(ticket, change) => @key_in(station, :amendment(step.time, ticket, change), observe)
+    :weigh(weighed_at, movement) => @key_in(station, :weighing(weighed_at, movement))
+    :amend(ticket, change) => @key_in(station, :amendment(step.time, ticket, change))
     :control(:disconnect) => if @network.reaches(station) {
       @network.disconnect(station)
-      @note(station, :disconnected, observe)
+      @note(station, :disconnected)
     }
     :control(:reconnect) => if not @network.reaches(station) {
       @network.reconnect(station)
-      @note(station, :reconnected, observe)
+      @note(station, :reconnected)
     }
-    :control(:crash) => if @sites[station] is :up(_) { @crash(station, observe) }
-    :control(:restart) => if @sites[station] is :down(_, _) { @restart(station, observe) }
-    :control(:show) => @note(station, :shown(@ledger(station)?.yard), observe)
+    :control(:crash) => if @sites[station] is :up(_) { @crash(station) }
+    :control(:restart) => if @sites[station] is :down(_, _) { @restart(station) }
+    :control(:show) => @note(station, :shown(@ledger(station)?.yard))
   }
 }
 
-fn Simulation.key_in(edit self, station: Station, paper: Paper, observe: fn(Event)) {
+fn Simulation.key_in(edit self, station: Station, paper: Paper) {
   match edit @sites[station] {
     :up(node) => match paper {
       :weighing(weighed_at, movement) => {
         (record, reaction) = node.weigh(weighed_at, movement)
         cargo = node.ledger.history.cargo_of(record)
           else panic("a node has its own weighings before any amendment to them")
-        @note(station, :weighed(record, cargo), observe)
-        @react(station, reaction, observe)
+        @note(station, :weighed(record, cargo))
+        @react(station, reaction)
       }
       :amendment(time, ticket, change) => {
         (amendment, reaction) = node.amend(time, ticket, change)
-        @note(station, :amended(amendment), observe)
-        @react(station, reaction, observe)
+        @note(station, :amended(amendment))
+        @react(station, reaction)
       }
     }
     :down(_, waiting) => {
       waiting.push(paper)
-      @note(station, :put_on_paper(paper), observe)
+      @note(station, :put_on_paper(paper))
     }
   }
 }
 
-fn Simulation.crash(edit self, station: Station, observe: fn(Event)) {
+fn Simulation.crash(edit self, station: Station) {
   :up(node) = @sites.remove(station) else panic("only a node that's up can crash")
   @sites.insert(station, :down(node.crash(), []))
-  @note(station, :crashed, observe)
+  @note(station, :crashed)
 }
 
-fn Simulation.restart(edit self, station: Station, observe: fn(Event)) {
+fn Simulation.restart(edit self, station: Station) {
   :down(disk, waiting) = @sites.remove(station) else panic("only a node that's down can restart")
   (node, recovery) = disk.restart()
   @sites.insert(station, :up(node))
-  @note(station, :restarted(recovery), observe)
-  for paper in waiting { @key_in(station, paper, observe) }
+  @note(station, :restarted(recovery))
+  for paper in waiting { @key_in(station, paper) }
 }
 
 // A node that's down never hears the message.
-fn Simulation.deliver(edit self, observe: fn(Event)) {
+fn Simulation.deliver(edit self) {
   message = @network.deliver() else return
   if edit @sites[message.to] is :up(node) {
     reaction = node.receive(message)
-    @react(message.to, reaction, observe)
+    @react(message.to, reaction)
   }
 }
 
@@ -178,14 +184,12 @@ fn Simulation.are_caught_up(self) -> Bool {
   seen.size <= 1
 }
 
-fn Simulation.react(edit self, station: Station, take reaction: Reaction, observe: fn(Event)) {
+fn Simulation.react(edit self, station: Station, take reaction: Reaction) {
   Reaction { messages, replay } = take reaction
   for message in take messages { @network.send(@now, message) }
-  if take replay is some(done) { @note(station, :replayed(done), observe) }
+  if take replay is some(done) { @note(station, :replayed(done)) }
 }
 
-// Events mustn't be queued. One can hold a revision of every shipment, and a restart has one for
-// each paper.
-fn Simulation.note(self, station: Station, take happening: Happening, observe: fn(Event)) {
-  observe(Event { time: @now, station, happening })
+fn Simulation.note(self, station: Station, take happening: Happening) {
+  Observer.observe(Event { time: @now, station, happening })
 }

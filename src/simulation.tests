@@ -37,7 +37,7 @@ test "whatever fails, every station ends with the model's figures for every weig
     Scenario { mine: small_mine, steps },
     Settings { ..calm, seed, faults: each(calm.faults, rough) },
   )
-  simulation.run(_ => {})
+  simulation.run()
   expected = replay_everything(tickets_for(steps), pile_count)
   for station in 0..4 {
     expect_agreement(simulation.ledger(station) else panic("it's still down"), expected)
@@ -52,7 +52,7 @@ test "whatever fails, every station ends with every amendment, and the figures o
   steps = with_amendments(plans.map(plan => plan.step()), sketches)
   scenario = Scenario { mine: small_mine, steps }
   var simulation = Simulation(scenario, Settings { ..calm, seed, faults: each(calm.faults, rough) })
-  simulation.run(_ => {})
+  simulation.run()
   expected = replay_everything(amended_tickets_for(steps), pile_count)
   for station in 0..4 {
     node = simulation.node(station) else panic("it's still down")
@@ -67,10 +67,11 @@ test "whatever fails, every station ends with every amendment, and the figures o
 // Returns the rock in the pile at each `show`, and then at port when all is over.
 fn rock_shown(steps: Str, settings: Settings = calm) -> List<Int?> {
   var simulation = Simulation(parser.parse("stations pit port\npiles north\n{steps}"), settings)
+  simulation.run()
   var shown = List<Int?>()
-  simulation.run(event => {
-    if event.happening is :shown(yard) { shown.push(yard?.contents(0).rock) }
-  })
+  for call in Observer.observe.calls {
+    if call.args.event.happening is :shown(yard) { shown.push(yard?.contents(0).rock) }
+  }
 
   shown.push(simulation.ledger(1)?.yard.contents(0).rock)
   shown
