@@ -7,7 +7,7 @@ import ./node { Disk, Node, Reaction, Recovery }
 import ./ore { Ore }
 import ./records { Movement, Record, Station, TicketName, Time }
 import ./replay { Replay }
-import ./scenario { Scenario, Step }
+import ./scenario { Action, Scenario, Step }
 import ./yard { Yard }
 
 pub data Settings { seed: Int, faults: Faults, checkpoint_interval: Interval }
@@ -15,7 +15,7 @@ pub data Settings { seed: Int, faults: Faults, checkpoint_interval: Interval }
 pub type Happening =
   | weighed(Record, cargo: Ore)  // The cargo is the station's estimate at the time.
   | amended(Amendment)
-  | put_on_paper(Paper)
+  | put_on_paper(Action)
   | replayed(Replay)
   | disconnected
   | reconnected
@@ -31,10 +31,9 @@ pub port Observer {
   observe(event: Event)
 }
 
-// Trucks keep coming while a node is down. Their tickets, and any amendments, are keyed in when it
-// restarts.
-pub type Paper = weighing(Time, Movement) | amendment(Time, TicketName, Change)
-type Site = up(Node) | down(Disk, List<Paper>)
+// Trucks keep coming while a node is down. Its weighings and amendments wait on paper, and those
+// steps are taken when it restarts.
+type Site = up(Node) | down(Disk, paper: List<Step>)
 
 pub type Simulation {
   now: Time = 0,
@@ -95,12 +94,15 @@ pub fn Simulation.node(self, station: Station) -> read Node? {
 
 pub fn Simulation.ledger(self, station: Station) -> read Ledger? { @node(station)?.ledger }
 
+fn Simulation.is_down(self, station: Station) -> Bool { @sites[station] is :down(_, _) }
+
 // A step that would change nothing, such as crashing a node that's down, is passed over.
 fn Simulation.take_step(edit self, step: Step) {
   station = step.station
   match step.action {
-    :weigh(weighed_at, movement) => @key_in(station, :weighing(weighed_at, movement))
-    :amend(ticket, change) => @key_in(station, :amendment(step.time, ticket, change))
+    :weigh(_, _) | :amend(_, _) if @is_down(station) => @put_on_paper(step)
+    :weigh(weighed_at, movement) => @weigh(station, weighed_at, movement)
+    :amend(ticket, change) => @amend(station, step.time, ticket, change)
     :control(:disconnect) => if @network.reaches(station) {
       @network.disconnect(station)
       @note(station, :disconnected)
@@ -109,33 +111,32 @@ fn Simulation.take_step(edit self, step: Step) {
       @network.reconnect(station)
       @note(station, :reconnected)
     }
-    :control(:crash) => if @sites[station] is :up(_) { @crash(station) }
-    :control(:restart) => if @sites[station] is :down(_, _) { @restart(station) }
+    :control(:crash) => if not @is_down(station) { @crash(station) }
+    :control(:restart) => if @is_down(station) { @restart(station) }
     :control(:show) => @note(station, :shown(@ledger(station)?.yard))
   }
 }
 
-fn Simulation.key_in(edit self, station: Station, paper: Paper) {
-  match edit @sites[station] {
-    :up(node) => match paper {
-      :weighing(weighed_at, movement) => {
-        (record, reaction) = node.weigh(weighed_at, movement)
-        cargo = node.ledger.history.cargo_of(record)
-          else panic("a node has its own weighings before any amendment to them")
-        @note(station, :weighed(record, cargo))
-        @react(station, reaction)
-      }
-      :amendment(time, ticket, change) => {
-        (amendment, reaction) = node.amend(time, ticket, change)
-        @note(station, :amended(amendment))
-        @react(station, reaction)
-      }
-    }
-    :down(_, waiting) => {
-      waiting.push(paper)
-      @note(station, :put_on_paper(paper))
-    }
-  }
+fn Simulation.put_on_paper(edit self, step: Step) {
+  :down(_, paper) = edit @sites[step.station] else panic("only a node that's down has paper")
+  paper.push(step)
+  @note(step.station, :put_on_paper(step.action))
+}
+
+fn Simulation.weigh(edit self, station: Station, weighed_at: Time, movement: Movement) {
+  :up(node) = edit @sites[station] else panic("only a node that's up can weigh")
+  (record, reaction) = node.weigh(weighed_at, movement)
+  cargo = node.ledger.history.cargo_of(record)
+    else panic("a node has its own weighings before any amendment to them")
+  @note(station, :weighed(record, cargo))
+  @react(station, reaction)
+}
+
+fn Simulation.amend(edit self, station: Station, time: Time, ticket: TicketName, change: Change) {
+  :up(node) = edit @sites[station] else panic("only a node that's up can amend")
+  (amendment, reaction) = node.amend(time, ticket, change)
+  @note(station, :amended(amendment))
+  @react(station, reaction)
 }
 
 fn Simulation.crash(edit self, station: Station) {
@@ -145,11 +146,11 @@ fn Simulation.crash(edit self, station: Station) {
 }
 
 fn Simulation.restart(edit self, station: Station) {
-  :down(disk, waiting) = @sites.remove(station) else panic("only a node that's down can restart")
+  :down(disk, paper) = @sites.remove(station) else panic("only a node that's down can restart")
   (node, recovery) = disk.restart()
   @sites.insert(station, :up(node))
   @note(station, :restarted(recovery))
-  for paper in waiting { @key_in(station, paper) }
+  for step in paper { @take_step(step) }
 }
 
 // A node that's down never hears the message.

@@ -4,8 +4,8 @@ import ./node { Recovery }
 import ./ore { Ore }
 import ./records { Figures, Movement, Station }
 import ./replay { Replay, Revision }
-import ./scenario { Mine, movement_words, ticket_text, time_text }
-import ./simulation { Event, Paper }
+import ./scenario { Action, Mine, movement_words, ticket_text, time_text }
+import ./simulation { Event }
 import ./yard { Yard }
 
 pub fn lines(mine: Mine, event: Event) -> List<Text> {
@@ -14,7 +14,7 @@ pub fn lines(mine: Mine, event: Event) -> List<Text> {
       "{ticket_text(mine, record.stamp.name())} {movement_text(mine, record.movement)}: {figures_text(record.movement.figures(cargo))}",
     ]
     :amended(amendment) => [amendment_text(mine, amendment)]
-    :put_on_paper(paper) => ["is down, so {paper_text(mine, paper)} waits on paper"]
+    :put_on_paper(action) => ["is down, so {paper_text(mine, action)} waits on paper"]
     :replayed(replay) => replay_sentences(mine, event.station, replay)
     :disconnected => ["is disconnected"]
     :reconnected => ["is reconnected"]
@@ -45,12 +45,13 @@ fn amendment_text(mine: Mine, amendment: Amendment) -> Text {
   }
 }
 
-fn paper_text(mine: Mine, paper: Paper) -> Text {
-  match paper {
-    :weighing(_, movement) => "a {movement_text(mine, movement)}"
-    :amendment(_, ticket, :rewrite(:void)) => "a void of {ticket_text(mine, ticket)}"
-    :amendment(_, ticket, :rewrite(_)) => "a correction of {ticket_text(mine, ticket)}"
-    :amendment(_, ticket, :assay(_)) => "an assay of {ticket_text(mine, ticket)}"
+fn paper_text(mine: Mine, action: Action) -> Text {
+  match action {
+    :weigh(_, movement) => "a {movement_text(mine, movement)}"
+    :amend(ticket, :rewrite(:void)) => "a void of {ticket_text(mine, ticket)}"
+    :amend(ticket, :rewrite(_)) => "a correction of {ticket_text(mine, ticket)}"
+    :amend(ticket, :assay(_)) => "an assay of {ticket_text(mine, ticket)}"
+    :control(_) => panic("only weighings and amendments wait on paper")
   }
 }
 
