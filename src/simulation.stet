@@ -139,6 +139,8 @@ fn Simulation.amend(edit self, station: Station, time: Time, ticket: TicketName,
   @react(station, reaction)
 }
 
+// A node can't be moved out of a site that's in the list, and copying it would copy its whole
+// history. So this and `restart` take the site out, and put the new one in its place.
 fn Simulation.crash(edit self, station: Station) {
   :up(node) = @sites.remove(station) else panic("only a node that's up can crash")
   @sites.insert(station, :down(node.crash(), []))
