@@ -69,7 +69,7 @@ proof fn assays_change_only_phosphate(a: Journal, b: Journal, record: Record) {
   require every entry: Entry { is_assay(entry) or a.has(entry) == b.has(entry) }
   require a.reads(record)
 
-  spec ticket = record.stamp.name()
+  spec ticket = record.stamp.ticket()
 
   claim b.reading(ticket) is some(other) and without_phosphate(other) == without_phosphate(record)
 

@@ -15,7 +15,7 @@ pub fn weighings_of(scenario: Scenario) -> List<Record> {
   for step in scenario.steps.sorted_by(step => step.time) {
     :weigh(time, movement) = step.action else continue
     issued[step.station] += 1
-    stamp = Stamp { time, station: step.station, ticket: issued[step.station] }
+    stamp = Stamp { time, station: step.station, number: issued[step.station] }
     weighings.push(Record { stamp, movement })
   }
 
@@ -102,8 +102,8 @@ fn as_amended(weighings: [Record], amendments: [Amendment]) -> List<Record> {
   }
 
   weighings.map(record => {
-    movement = rewrites.get(record.stamp.name()) else record.movement
-    phosphate = assays.get(record.stamp.name()) else return Record { ..record, movement }
+    movement = rewrites.get(record.stamp.ticket()) else record.movement
+    phosphate = assays.get(record.stamp.ticket()) else return Record { ..record, movement }
     Record { ..record, movement: movement.assayed(phosphate) }
   })
 }

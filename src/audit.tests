@@ -30,10 +30,10 @@ test "the weighings are numbered as they reach each station, even while it's dow
   weighings = weighings_of(parser.parse(text))
   expect weighings.map(record => record.movement.weight()) == [1, 2, 4, 3]
   expect weighings.map(record => record.stamp) == [
-    Stamp { time: 7200, station: 1, ticket: 1 },
-    Stamp { time: 7200, station: 1, ticket: 2 },
-    Stamp { time: 9000, station: 0, ticket: 1 },
-    Stamp { time: 1800, station: 1, ticket: 3 },
+    Stamp { time: 7200, station: 1, number: 1 },
+    Stamp { time: 7200, station: 1, number: 2 },
+    Stamp { time: 9000, station: 0, number: 1 },
+    Stamp { time: 1800, station: 1, number: 3 },
   ]
 }
 

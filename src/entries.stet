@@ -34,7 +34,7 @@ pub fn Entry.series(self) -> Int {
 // The entry's place in its series, from 1.
 pub fn Entry.number(self) -> Size {
   match self {
-    :weighing(record) => record.stamp.ticket
+    :weighing(record) => record.stamp.number
     :amendment(amendment) => amendment.rank.number
   }
 }
@@ -42,7 +42,7 @@ pub fn Entry.number(self) -> Size {
 // The ticket that this entry issues or amends.
 pub fn Entry.ticket(self) -> TicketName {
   match self {
-    :weighing(record) => record.stamp.name()
+    :weighing(record) => record.stamp.ticket()
     :amendment(amendment) => amendment.ticket
   }
 }

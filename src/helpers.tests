@@ -8,7 +8,7 @@ import ./scenario { Mine, Step }
 
 // Each of these has its time as its ticket number.
 pub fn record_at(time: Size, movement: Movement) -> Record {
-  Record { stamp: Stamp { time, station: 0, ticket: time }, movement }
+  Record { stamp: Stamp { time, station: 0, number: time }, movement }
 }
 
 pub fn load(time: Size, pile: Pile, rock: Kilograms, phosphate: Kilograms) -> Record {
@@ -40,7 +40,7 @@ pub data Sketch {
   phosphate: Small,
 }
 
-pub fn Sketch.record(self, ticket: Size) -> Record {
+pub fn Sketch.record(self, number: Size) -> Record {
   rock = @waste + @phosphate
   movement: Movement = match @kind {
     :load => :load(@to, Ore { rock, phosphate: @phosphate })
@@ -48,7 +48,7 @@ pub fn Sketch.record(self, ticket: Size) -> Record {
     :ship => :ship(@from, rock)
   }
 
-  Record { stamp: Stamp { time: @time, station: @station, ticket }, movement }
+  Record { stamp: Stamp { time: @time, station: @station, number }, movement }
 }
 
 // A generated time stands for half a minute, so that polls come between the steps.
@@ -92,7 +92,7 @@ pub fn with_amendments(steps: [Step], sketches: [AmendmentSketch]) -> List<Step>
       :rewrite(reading)
     }
 
-    ticket = TicketName { station: stamp.station, number: stamp.ticket }
+    ticket = TicketName { station: stamp.station, number: stamp.number }
     all.push(Step { time, station: amendment.sketch.station, action: :amend(ticket, change) })
   }
 

@@ -147,14 +147,14 @@ fn History.restore_yard(self, position: Size) -> Yard {
   yard
 }
 
-// A record comes after those that were weighed before it. Ties go by station, and then by ticket.
+// A record comes after those that were weighed before it. Ties go by station, and then by number.
 pub proof fn records_go_by_time(history: History, earlier: Size, later: Size) {
   require earlier < later < history.records.size
 
   spec a = history.records[earlier].stamp
   spec b = history.records[later].stamp
 
-  claim (a.time, a.station, a.ticket) <= (b.time, b.station, b.ticket)
+  claim (a.time, a.station, a.number) <= (b.time, b.station, b.number)
 }
 
 // A removal is flagged just when it's larger than what the records before it left in its pile, and

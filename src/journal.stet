@@ -45,7 +45,9 @@ spec fn holds(by_series: [List<Entry>], entry: Entry) -> Bool {
 pub spec fn Journal.has(self, entry: Entry) -> Bool { holds(@by_series, entry) }
 
 // Whether the journal has this ticket, and it now reads like this.
-pub spec fn Journal.reads(self, record: Record) -> Bool { @reading(record.stamp.name()) == record }
+pub spec fn Journal.reads(self, record: Record) -> Bool {
+  @reading(record.stamp.ticket()) == record
+}
 
 // A ticket's latest correction or void.
 pub spec fn Journal.standing_rewrite(self, ticket: TicketName) -> Amendment? {
@@ -62,10 +64,10 @@ pub spec fn Journal.has_news_of(self, ticket: TicketName, counts: [Size]) -> Boo
 // Whether `records` has only the journal's tickets, and has each as it now reads, unless there's
 // news of it beyond these counts.
 pub spec fn Journal.agrees_up_to(self, counts: [Size], records: [Record]) -> Bool {
-  (every record in records { @reading(record.stamp.name())?.stamp == record.stamp })
+  (every record in records { @reading(record.stamp.ticket())?.stamp == record.stamp })
     and every record: Record {
       if @reads(record) {
-        records.has(record) or @has_news_of(record.stamp.name(), counts)
+        records.has(record) or @has_news_of(record.stamp.ticket(), counts)
       }
     }
 }
@@ -221,7 +223,7 @@ fn Journal.accept(edit self, entry: Entry) -> Bool {
 
 // Returns a ticket as its standing amendments have it, or none if the ticket hasn't arrived.
 pub fn Journal.reading(self, ticket: TicketName) -> Record? {
-  claim if result is some(found) { found.stamp.name() == ticket }
+  claim if result is some(found) { found.stamp.ticket() == ticket }
 
   tickets = try @by_series.get(ticket_series(ticket.station))
   :weighing(record) = try tickets.get(ticket.number - 1) else return none
@@ -230,13 +232,13 @@ pub fn Journal.reading(self, ticket: TicketName) -> Record? {
 
 fn Journal.as_amended(self, record: Record) -> Record {
   rewritten = @as_rewritten(record)
-  phosphate = @standing_assay(record.stamp.name()) else return rewritten
+  phosphate = @standing_assay(record.stamp.ticket()) else return rewritten
   Record { ..record, movement: rewritten.movement.assayed(phosphate) }
 }
 
 fn Journal.as_rewritten(self, record: Record) -> Record {
   if @rewrites.is_empty() { return record }  // This saves hashing the name.
-  :rewrite(movement) = @rewrites.get(record.stamp.name())?.change else return record
+  :rewrite(movement) = @rewrites.get(record.stamp.ticket())?.change else return record
   Record { ..record, movement }
 }
 
@@ -251,14 +253,14 @@ pub fn Journal.standing_assay(self, ticket: TicketName) -> Kilograms? {
 pub fn Journal.readings(self, entries: [Entry]) -> List<Record> {
   proved require every entry in entries { @has(entry) }
   claim every record: Record {
-    result.has(record) == (@reads(record) and mentions(entries, record.stamp.name()))
+    result.has(record) == (@reads(record) and mentions(entries, record.stamp.ticket()))
   }
 
   var records = List<Record>()
   records.reserve(entries.size)
   for at, entry in entries {
     invariant every record: Record {
-      records.has(record) == (@reads(record) and mentions(entries[..at], record.stamp.name()))
+      records.has(record) == (@reads(record) and mentions(entries[..at], record.stamp.ticket()))
     }
 
     match entry {

@@ -3,7 +3,7 @@ import ./ore { Ore }
 import ./records { Movement, Stamp }
 
 fn ticket(station: Size, number: Size) -> Entry {
-  :weighing(Record { stamp: Stamp { time: 0, station, ticket: number }, movement: :ship(0, 1) })
+  :weighing(Record { stamp: Stamp { time: 0, station, number }, movement: :ship(0, 1) })
 }
 
 const first_ticket = TicketName { station: 0, number: 1 }
@@ -61,7 +61,7 @@ fn load(pile: Size, rock: Kilograms, phosphate: Kilograms) -> Movement {
 }
 
 const first_load = Entry.weighing(Record {
-  stamp: Stamp { time: 0, station: 0, ticket: 1 },
+  stamp: Stamp { time: 0, station: 0, number: 1 },
   movement: load(0, 100, 20),
 })
 

@@ -17,8 +17,8 @@ pub fn tickets_for(steps: [Step]) -> List<Record> {
   var records = List<Record>()
   for step in steps.sorted_by(step => step.time) {
     :weigh(time, movement) = step.action else continue
-    ticket = 1 + records.count(record => record.stamp.station == step.station)
-    records.push(Record { stamp: Stamp { time, station: step.station, ticket }, movement })
+    number = 1 + records.count(record => record.stamp.station == step.station)
+    records.push(Record { stamp: Stamp { time, station: step.station, number }, movement })
   }
 
   records
@@ -30,7 +30,7 @@ pub fn amendments_to(record: Record, steps: [Step]) -> List<Change> {
   var changes = List<Change>()
   for step in steps.sorted_by(step => (step.time, step.station)) {
     :amend(ticket, change) = step.action else continue
-    if (ticket.station, ticket.number) == (record.stamp.station, record.stamp.ticket) {
+    if (ticket.station, ticket.number) == (record.stamp.station, record.stamp.number) {
       changes.push(change)
     }
   }
@@ -70,7 +70,7 @@ pub fn amended_tickets_for(steps: [Step]) -> List<Record> {
 
 pub fn replay_everything(unsorted: [Record], pile_count: Size) -> Model {
   records =
-    unsorted.sorted_by(record => (record.stamp.time, record.stamp.station, record.stamp.ticket))
+    unsorted.sorted_by(record => (record.stamp.time, record.stamp.station, record.stamp.number))
   var piles = List.filled(pile_count, Ore { rock: 0, phosphate: 0 })
   var cargoes = List<Ore>(), shortfalls = List<Int>()
   for record in records {

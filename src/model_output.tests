@@ -84,7 +84,7 @@ fn clock(time: Int) -> Text {
 }
 
 fn name(mine: Mine, record: Record) -> Text {
-  "{mine.stations[record.stamp.station]}#{record.stamp.ticket}"
+  "{mine.stations[record.stamp.station]}#{record.stamp.number}"
 }
 
 fn words(mine: Mine, record: Record) -> Text {

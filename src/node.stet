@@ -108,8 +108,8 @@ pub fn Node.weigh(edit self, time: Time, movement: Movement) -> (Record, Reactio
   claim @gained_only(old self, :weighing(result.0))
   claim @tells_every_peer(result.1.messages, :weighing(result.0))
 
-  ticket = @disk.journal.next_number(ticket_series(@disk.station))
-  record = Record { stamp: Stamp { time, station: @disk.station, ticket }, movement }
+  number = @disk.journal.next_number(ticket_series(@disk.station))
+  record = Record { stamp: Stamp { time, station: @disk.station, number }, movement }
   (record, @key_in(:weighing(record)))
 }
 
@@ -225,12 +225,12 @@ fn Node.learn(edit self, entries: [Entry]) -> Replay? {
 fn catch_up(edit ledger: Ledger, journal: Journal, news: [Entry]) -> Replay? {
   proved require every entry in news { journal.has(entry) }
   proved require every record in ledger.history.records {
-    journal.reading(record.stamp.name())?.stamp == record.stamp
+    journal.reading(record.stamp.ticket())?.stamp == record.stamp
   }
 
   proved require every record: Record {
     if journal.reads(record) {
-      ledger.history.records.has(record) or mentions(news, record.stamp.name())
+      ledger.history.records.has(record) or mentions(news, record.stamp.ticket())
     }
   }
 

@@ -75,7 +75,7 @@ test "a restart gives the same figures, and never reuses a ticket number" {
   expect recovery.from_journal <= max(weighings / 5, 3)
 
   pit = node
-  expect pit.weigh(99, :ship(0, 1)).0.stamp.ticket == weighings + 1
+  expect pit.weigh(99, :ship(0, 1)).0.stamp.number == weighings + 1
 }
 
 test "a restart counts the snapshot's records that a late one makes it replay" {
@@ -93,7 +93,7 @@ test "an amendment takes no ticket number, and the later of two in one second st
   _ = pit.amend(20, first_at_pit, :rewrite(:void))
   _ = pit.amend(20, first_at_pit, :rewrite(:load(1, truckload)))
   expect (pit.ledger.yard.contents(0), pit.ledger.yard.contents(1)) == (no_ore, truckload)
-  expect pit.weigh(30, :ship(0, 1)).0.stamp.ticket == 2
+  expect pit.weigh(30, :ship(0, 1)).0.stamp.number == 2
 }
 
 test "a waiting amendment survives a crash, and is passed on" {

@@ -19,7 +19,7 @@ pub fn one_answer_is_enough(take node: Node, take peer: Node) -> ProofOnly<Bool>
 spec fn Node.has_for(self, stamp: Stamp, amendment: Amendment) -> Bool {
   @has(:amendment(amendment))
     and amendment.ticket.station == stamp.station
-    and amendment.ticket.number == stamp.ticket
+    and amendment.ticket.number == stamp.number
 }
 
 // Whether the node has this amendment to this ticket, and no later one of its kind. They go by

@@ -10,7 +10,7 @@ pub type Time = Int where it >= 0
 
 // Names a record, and gives its place in history. Each station numbers its tickets from 1, so no
 // two records have the same stamp.
-pub data Stamp { time: Time, station: Station, ticket: Size }
+pub data Stamp { time: Time, station: Station, number: Size }
 
 pub Stamp is Ordered
 
@@ -48,7 +48,7 @@ pub spec fn is_merged(after: [Record], before: [Record], arrivals: [Record]) -> 
   }
 }
 
-pub fn Stamp.name(self) -> TicketName { TicketName { station: @station, number: @ticket } }
+pub fn Stamp.ticket(self) -> TicketName { TicketName { station: @station, number: @number } }
 
 pub fn Movement.source(self) -> Pile? {
   match self {

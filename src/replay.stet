@@ -129,13 +129,13 @@ pub fn insert_late(edit history: History, edit yard: Yard, late: [Record]) -> Re
       next_old += 1
       if tail.checkpoints.last()?.position == start + next_old {
         var checkpoint = tail.checkpoints.pop() else never
-        checkpoint.yard.edit_value(saved => replayer.correct(edit saved))
+        checkpoint.yard.edit_value(saved => replayer.update_yard(edit saved))
         history.save_checkpoint(checkpoint.yard)
       }
     }
   }
 
-  replayer.correct(edit yard)
+  replayer.update_yard(edit yard)
   replayer.outcome
 }
 
@@ -307,9 +307,9 @@ fn Replayer.apply(edit self, movement: Movement, cargo: Ore) {
   }
 }
 
-// Corrects a yard that was saved at this point in the old history, and stops following the piles
+// Updates a yard that was saved at this point in the old history, and stops following the piles
 // that it had right.
-fn Replayer.correct(edit self, edit yard: Yard) {
+fn Replayer.update_yard(edit self, edit yard: Yard) {
   claim every pile: Pile {
     yard.contents(pile) == ((old @affected).get(pile) else (old yard).contents(pile))
   }

@@ -38,7 +38,7 @@ fn ore_row(label: Str, ore: Ore) -> List<Text> {
 
 fn ticket_cells(mine: Mine, record: Record) -> List<Text> {
   [
-    ticket_text(mine, record.stamp.name()),
+    ticket_text(mine, record.stamp.ticket()),
     time_text(record.stamp.time),
     movement_text(mine, record.movement),
   ]
@@ -53,14 +53,14 @@ fn piles(mine: Mine, ledger: Ledger) -> Text {
 fn revised_shipments(mine: Mine, history: History, tally: Tally) -> Text {
   var rows = List<List<Text>>()
   for at, record in history.records {
-    ticket = tally.tickets[record.stamp]
-    if ticket.first_keyed is not :ship(_, _) or ticket.revisions == 0 { continue }
-    (was, now) = (ticket.first_estimate, history.cargoes[at])
+    weighing = tally.weighings[record.stamp.ticket()]
+    if weighing.first_keyed is not :ship(_, _) or weighing.revisions == 0 { continue }
+    (was, now) = (weighing.first_estimate, history.cargoes[at])
     figures: List<Text> = [
       change_text(was.rock.with_commas(), now.rock.with_commas()),
       change_text(was.phosphate.with_commas(), now.phosphate.with_commas()),
       change_text(was.grade(), now.grade()),
-      ticket.revisions.with_commas(),
+      weighing.revisions.with_commas(),
     ]
     rows.push(ticket_cells(mine, record) + figures)
   }
@@ -78,11 +78,12 @@ fn change_text(was: Str, now: Str) -> Text {
 fn amended_tickets(mine: Mine, history: History, tally: Tally) -> Text {
   var rows = List<List<Text>>()
   for record in history.records {
-    count = tally.amendments.get(record.stamp.name()) else continue
+    ticket = record.stamp.ticket()
+    count = tally.amendments.get(ticket) else continue
     rows.push([
-      ticket_text(mine, record.stamp.name()),
+      ticket_text(mine, ticket),
       time_text(record.stamp.time),
-      movement_words(mine, tally.tickets[record.stamp].first_keyed),
+      movement_words(mine, tally.weighings[ticket].first_keyed),
       movement_words(mine, record.movement),
       count.with_commas(),
     ])
@@ -96,7 +97,7 @@ fn oversized_assays(mine: Mine, node: Node) -> Text? {
   var rows = List<List<Text>>()
   for record in node.ledger.history.records {
     :load(_, ore) = record.movement else continue
-    phosphate = node.standing_assay(record.stamp.name()) else continue
+    phosphate = node.standing_assay(record.stamp.ticket()) else continue
     if phosphate > ore.rock {
       rows.push(ticket_cells(mine, record) + [ore.rock.with_commas(), phosphate.with_commas()])
     }

@@ -1,11 +1,11 @@
 // Collects what the summary needs from a simulation's events.
 import ./ore { Ore }
-import ./records { Movement, Stamp, TicketName }
+import ./records { Movement, TicketName }
 import ./replay { Replay }
 import ./simulation { Event }
 
 // What its own station first made of a weighing, and how often that station has revised it.
-pub data Ticket { first_keyed: Movement, first_estimate: Ore, revisions: Size = 0 }
+pub data Weighing { first_keyed: Movement, first_estimate: Ore, revisions: Size = 0 }
 
 // How much history one station has replayed.
 pub data Effort {
@@ -17,20 +17,20 @@ pub data Effort {
 }
 
 pub type Tally {
-  pub readonly tickets: Map<Stamp, Ticket>,
-  // These are counted apart from the tickets, since one can be amended while it's still on paper.
+  pub readonly weighings: Map<TicketName, Weighing>,
+  // These are counted apart from the weighings, since a ticket can be amended while it's on paper.
   pub readonly amendments: Map<TicketName, Int> = Map(),
   pub readonly efforts: List<Effort>,
 }
 
 pub fn Tally.new(station_count: Size) -> Tally {
-  Tally { tickets: Map(), efforts: List.filled(station_count, Effort {}) }
+  Tally { weighings: Map(), efforts: List.filled(station_count, Effort {}) }
 }
 
 pub fn Tally.note(edit self, event: Event) {
   edit effort = @efforts[event.station]
   match event.happening {
-    :weighed(record, cargo) => @tickets[record.stamp] = Ticket {
+    :weighed(record, cargo) => @weighings[record.stamp.ticket()] = Weighing {
       first_keyed: record.movement,
       first_estimate: cargo,
     }
@@ -38,8 +38,8 @@ pub fn Tally.note(edit self, event: Event) {
     :replayed(replay) => {
       effort.add_rewind(replay)
       for revision in replay.revisions {
-        stamp = revision.record.stamp
-        if stamp.station == event.station { @tickets[stamp].revisions += 1 }
+        ticket = revision.record.stamp.ticket()
+        if ticket.station == event.station { @weighings[ticket].revisions += 1 }
       }
     }
     :crashed => effort.crashes += 1

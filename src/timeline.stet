@@ -11,7 +11,7 @@ import ./yard { Yard }
 pub fn lines(mine: Mine, event: Event) -> List<Text> {
   sentences: List<Text> = match event.happening {
     :weighed(record, cargo) => [
-      "{ticket_text(mine, record.stamp.name())} {movement_text(mine, record.movement)}: {figures_text(record.movement.figures(cargo))}",
+      "{ticket_text(mine, record.stamp.ticket())} {movement_text(mine, record.movement)}: {figures_text(record.movement.figures(cargo))}",
     ]
     :amended(amendment) => [amendment_text(mine, amendment)]
     :put_on_paper(action) => ["is down, so {paper_text(mine, action)} waits on paper"]
@@ -86,7 +86,7 @@ fn revision_text(mine: Mine, revision: Revision) -> Text {
   change = now.cargo.phosphate - was.cargo.phosphate
   sign = if change < 0 { "" } else { "+" }
   cargoes = "from {figures_text(was)} to {figures_text(now)}"
-  "revises {ticket_text(mine, record.stamp.name())} {cargoes}, {sign}{change.with_commas()} kg phosphate"
+  "revises {ticket_text(mine, record.stamp.ticket())} {cargoes}, {sign}{change.with_commas()} kg phosphate"
 }
 
 fn recovery_text(recovery: Recovery) -> Text {
