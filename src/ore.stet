@@ -23,6 +23,11 @@ pub fn Ore.contains(self, part: Ore) -> Bool {
   part.phosphate <= @phosphate and part.rock - part.phosphate <= @rock - @phosphate
 }
 
+// Returns the same rock with the phosphate that the lab found, or none if it can't hold that much.
+pub fn Ore.assayed(self, phosphate: Kilograms) -> Ore? {
+  if phosphate <= @rock { Ore { rock: @rock, phosphate } } else { none }
+}
+
 // Returns what a loader gets when it asks this pile for `wanted` kilograms of rock.
 pub fn Ore.scoop(self, wanted: Kilograms) -> Ore {
   claim never panics

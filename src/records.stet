@@ -72,7 +72,7 @@ pub fn Movement.touches(self, is_chosen: fn(Pile) -> Bool) -> Bool {
 // load with too little rock to hold it, though a correction may yet make it count.
 pub fn Movement.assayed(self, phosphate: Kilograms) -> Movement {
   match self {
-    :load(to, ore) if phosphate <= ore.rock => :load(to, Ore { rock: ore.rock, phosphate })
+    :load(to, ore) => :load(to, ore.assayed(phosphate) else ore)
     else => self
   }
 }

@@ -98,7 +98,7 @@ fn oversized_assays(mine: Mine, node: Node) -> Text? {
   for record in node.ledger.history.records {
     :load(_, ore) = record.movement else continue
     phosphate = node.standing_assay(record.stamp.ticket()) else continue
-    if phosphate > ore.rock {
+    if ore.assayed(phosphate) is none {
       rows.push(ticket_cells(mine, record) + [ore.rock.with_commas(), phosphate.with_commas()])
     }
   }
