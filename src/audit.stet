@@ -8,45 +8,35 @@ import ./records { Movement, Record, Stamp, Station, TicketName }
 import ./scenario { Mine, Scenario }
 import ./simulation { Simulation }
 
-// Returns the tickets that every station should end with, as first keyed. They come from the
-// scenario and not from the nodes, so that a weighing that no node ever took in is missed too.
-pub fn weighings_of(scenario: Scenario) -> List<Record> {
-  var issued = List.filled(scenario.mine.stations.size, Size(0)), weighings = List<Record>()
+// Returns the weighings and amendments that every station should end with. They come from the
+// scenario and not from the nodes, so that one that no node ever took in is missed too.
+pub fn entries_of(scenario: Scenario) -> List<Entry> {
+  var weighed = List.filled(scenario.mine.stations.size, Size(0))
+  var amended = List.filled(scenario.mine.stations.size, Size(0))
+  var entries = List<Entry>()
   for step in scenario.steps.sorted_by(step => step.time) {
-    :weigh(time, movement) = step.action else continue
-    issued[step.station] += 1
-    stamp = Stamp { time, station: step.station, number: issued[step.station] }
-    weighings.push(Record { stamp, movement })
+    station = step.station
+    match step.action {
+      :weigh(weighed_at, movement) => {
+        weighed[station] += 1
+        stamp = Stamp { time: weighed_at, station, number: weighed[station] }
+        entries.push(:weighing(Record { stamp, movement }))
+      }
+      :amend(ticket, change) => {
+        amended[station] += 1
+        rank = Rank { time: step.time, station, number: amended[station] }
+        entries.push(:amendment(Amendment { rank, ticket, change }))
+      }
+      :control(_) => {}
+    }
   }
 
-  weighings
+  entries
 }
 
-// The same, for the amendments.
-pub fn amendments_of(scenario: Scenario) -> List<Amendment> {
-  var made = List.filled(scenario.mine.stations.size, Size(0)), amendments = List<Amendment>()
-  for step in scenario.steps
-      .filter(step => step.action is :amend(_, _))
-      .sorted_by(step => step.time) {
-    :amend(ticket, change) = step.action else continue
-    made[step.station] += 1
-    rank = Rank { time: step.time, station: step.station, number: made[step.station] }
-    amendments.push(Amendment { rank, ticket, change })
-  }
-
-  amendments
-}
-
-spec fn times_listed(entry: Entry, weighings: [Record], amendments: [Amendment]) -> Int {
-  match entry {
-    :weighing(record) => weighings.count_of(record)
-    :amendment(amendment) => amendments.count_of(amendment)
-  }
-}
-
-spec fn has_just(node: Node, weighings: [Record], amendments: [Amendment]) -> Bool {
+spec fn has_just(node: Node, entries: [Entry]) -> Bool {
   every entry: Entry {
-    times_listed(entry, weighings, amendments) == if node.has(entry) { 1 } else { 0 }
+    entries.count_of(entry) == if node.has(entry) { 1 } else { 0 }
   }
 }
 
@@ -54,20 +44,20 @@ spec fn has_just(node: Node, weighings: [Record], amendments: [Amendment]) -> Bo
 pub fn disagreeing_stations(
   mine: Mine,
   simulation: Simulation,
-  weighings: [Record],
-  amendments: [Amendment],
+  take entries: List<Entry>,
 ) -> List<Station> {
   // A station only passes if it has each weighing and each amendment, and no others. A node's own
   // claims then say that its figures are those of a full replay of the amended tickets.
   claim every station in 0..mine.stations.size {
-    result.has(station)
-      or (simulation.node(station) is some(node) and has_just(node, weighings, amendments))
+    result.has(station) or (simulation.node(station) is some(node) and has_just(node, old entries))
   }
 
   // Nothing is late for an empty ledger, so this uses no checkpoint and no partial replay.
   var expected = Ledger(Int.max_value())
-  _ = expected.merge(as_amended(weighings, amendments))
-  entries = in_journal_order(weighings, amendments)
+  _ = expected.merge(as_amended(entries))
+
+  // This is the order in which a node lists its own.
+  entries.sort_by(entry => (entry.series(), entry.number()))
 
   var disagreeing = List<Station>()
   for station in 0..mine.stations.size {
@@ -80,19 +70,16 @@ pub fn disagreeing_stations(
   disagreeing
 }
 
-fn in_journal_order(weighings: [Record], amendments: [Amendment]) -> List<Entry> {
-  claim every entry: Entry {
-    result.count_of(entry) == times_listed(entry, weighings, amendments)
+// This doesn't ask a journal which amendments stand, since that's one of the things to check.
+fn as_amended(entries: [Entry]) -> List<Record> {
+  var records = List<Record>(), amendments = List<Amendment>()
+  for entry in entries {
+    match entry {
+      :weighing(record) => records.push(record)
+      :amendment(amendment) => amendments.push(amendment)
+    }
   }
 
-  var entries = weighings.map(record => Entry.weighing(record))
-    + amendments.map(amendment => Entry.amendment(amendment))
-  entries.sort_by(entry => (entry.series(), entry.number()))
-  entries
-}
-
-// This doesn't ask a journal which amendments stand, since that's one of the things to check.
-fn as_amended(weighings: [Record], amendments: [Amendment]) -> List<Record> {
   var rewrites = Map<TicketName, Movement>(), assays = Map<TicketName, Kilograms>()
   for amendment in amendments.sorted_by(amendment => amendment.rank) {
     match amendment.change {
@@ -101,11 +88,15 @@ fn as_amended(weighings: [Record], amendments: [Amendment]) -> List<Record> {
     }
   }
 
-  weighings.map(record => {
-    movement = rewrites.get(record.stamp.ticket()) else record.movement
-    phosphate = assays.get(record.stamp.ticket()) else return Record { ..record, movement }
-    Record { ..record, movement: movement.assayed(phosphate) }
-  })
+  for edit record in records {
+    ticket = record.stamp.ticket()
+    if rewrites.get(ticket) is some(movement) { record.movement = movement }
+    if assays.get(ticket) is some(phosphate) {
+      record.movement = record.movement.assayed(phosphate)
+    }
+  }
+
+  records
 }
 
 fn have_same_figures(mine: Mine, a: Ledger, b: Ledger) -> Bool {

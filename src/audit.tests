@@ -8,13 +8,13 @@ test "the audit notices a weighing that's missing, extra or different" {
   scenario = parser.parse("stations a b\npiles x\n00:00:01 a load x 100 30")
   faults = Faults { loss: 0, repeats: 0, max_delay: 0 }
   var simulation = Simulation(scenario, Settings { seed: 1, faults, checkpoint_interval: 1 })
-  weighing = load(1, 0, 100, 30)
-  expect disagreeing_stations(scenario.mine, simulation, [weighing], []) == [0, 1]
+  weighing = Entry.weighing(load(1, 0, 100, 30))
+  expect disagreeing_stations(scenario.mine, simulation, [weighing]) == [0, 1]
 
   simulation.run()
-  expect disagreeing_stations(scenario.mine, simulation, [weighing], []).is_empty()
-  expect disagreeing_stations(scenario.mine, simulation, [], []) == [0, 1]
-  expect disagreeing_stations(scenario.mine, simulation, [load(1, 0, 100, 31)], []) == [0, 1]
+  expect disagreeing_stations(scenario.mine, simulation, [weighing]).is_empty()
+  expect disagreeing_stations(scenario.mine, simulation, []) == [0, 1]
+  expect disagreeing_stations(scenario.mine, simulation, [:weighing(load(1, 0, 100, 31))]) == [0, 1]
 }
 
 test "the weighings are numbered as they reach each station, even while it's down" {
@@ -27,7 +27,11 @@ test "the weighings are numbered as they reach each station, even while it's dow
     02:00 b ship x 2
     02:30 a ship x 4
     """
-  weighings = weighings_of(parser.parse(text))
+  weighings = entries_of(parser.parse(text)).map(entry => {
+    :weighing(record) = entry else panic("nothing is amended")
+    record
+  })
+
   expect weighings.map(record => record.movement.weight()) == [1, 2, 4, 3]
   expect weighings.map(record => record.stamp) == [
     Stamp { time: 7200, station: 1, number: 1 },
@@ -58,15 +62,15 @@ test "the audit notices an amendment that's missing, extra or different, even if
   faults = Faults { loss: 0, repeats: 0, max_delay: 0 }
   var simulation = Simulation(scenario, Settings { seed: 1, faults, checkpoint_interval: 1 })
   simulation.run()
-  weighings = weighings_of(scenario)
-  [outranked, standing] = amendments_of(scenario) else panic("there are two")
-  expect disagreeing_stations(scenario.mine, simulation, weighings, [outranked, standing])
-    .is_empty()
+  entries = entries_of(scenario)
+  expect disagreeing_stations(scenario.mine, simulation, entries).is_empty()
 
+  [weighing, :amendment(outranked), :amendment(standing)] = entries else panic("there are three")
   lost = Amendment { ..outranked, rank: Rank { ..outranked.rank, number: 2 } }
   different = Amendment { ..outranked, change: :rewrite(:ship(0, 7)) }
   others: List<List<Amendment>> = [[outranked, lost, standing], [standing], [different, standing]]
   for amendments in others {
-    expect disagreeing_stations(scenario.mine, simulation, weighings, amendments) == [0, 1]
+    listed = [weighing] + amendments.map(amendment => Entry.amendment(amendment))
+    expect disagreeing_stations(scenario.mine, simulation, listed) == [0, 1]
   }
 }

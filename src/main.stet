@@ -78,17 +78,15 @@ fn simulate(scenario: Scenario, options: Options) -> u8 {
 
 fn report_audit(scenario: Scenario, simulation: Simulation) -> u8 {
   mine = scenario.mine
-  weighings = audit.weighings_of(scenario)
-  disagreeing =
-    audit.disagreeing_stations(mine, simulation, weighings, audit.amendments_of(scenario))
+  entries = audit.entries_of(scenario)
+  records = entries.count(entry => entry is :weighing(_)).with_noun("record")
+  disagreeing = audit.disagreeing_stations(mine, simulation, entries)
   if not disagreeing.is_empty() {
     names = system.unquoted_line(disagreeing.map(station => mine.stations[station]).join(", "))
     return io.report(1, "stockpile: these stations differ from a full replay: {names}")
   }
 
-  Console.print(
-    "Every station matches a replay of {weighings.size.with_noun("record")} from the start."
-  )
+  Console.print("Every station matches a replay of {records} from the start.")
   0
 }
 

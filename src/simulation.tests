@@ -60,8 +60,7 @@ test "whatever fails, every station ends with every amendment, and the figures o
     expect node.entries().count(entry => entry is :amendment(_)) == steps.size - plans.size
   }
 
-  (weighings, amendments) = (audit.weighings_of(scenario), audit.amendments_of(scenario))
-  expect audit.disagreeing_stations(small_mine, simulation, weighings, amendments).is_empty()
+  expect audit.disagreeing_stations(small_mine, simulation, audit.entries_of(scenario)).is_empty()
 }
 
 // Returns the rock in the pile at each `show`, and then at port when all is over.
