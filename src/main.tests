@@ -5,37 +5,45 @@ import ./helpers { AmendmentSketch, Sketch, Small, small_mine, with_amendments }
 import ./model_output
 import ./scenario { Step }
 
-const example: [u8] = embed "../examples/late-load.txt"
-const example_output: [u8] = embed "../examples/late-load.out"
-
-fn with_tool(scene: fn()) {
-  scenarios.run(main, autostart: false, files: [("example", example.utf8_lossy())], scene)
+// The machine has late-load.txt as the file `example`.
+fn on_machine(scene: fn()) {
+  scenarios.run(main, autostart: false, files: [("example", kept_file("late-load.txt"))], scene)
 }
 
-test "the example prints what's kept beside it, from a file or from standard input" with scenarios {
-  with_tool(() => {
-    expected = CommandResult { stdout: example_output.utf8_lossy() }
-    expect run_command("run example") == expected
-    expect run_command("run -", input: example) == expected
-  })
+fn stockpile(arguments: Str, input: [u8] = []) -> CommandResult {
+  var outcome: CommandResult? = none
+  on_machine(() => { outcome = run_command(arguments, input) })
+  outcome else panic("the command has run")
 }
 
-test "--quiet prints just the summary" with scenarios {
-  (_, after_timeline) = example_output.cut_bytes("\n\n")
-  with_tool(() => {
-    expect run_command("run example -q").stdout.bytes == after_timeline
-  })
+fn run_scenario(input: [u8], options: Str = "") -> CommandResult {
+  stockpile("run - {options}", input)
 }
 
 // On this network, each weighing reaches every station before the next one is made.
 const calm = "--loss 0 --repeats 0 --delay 0"
 
-const example_files = embed "../examples/"
+const examples = embed "../examples/"
+const corner_cases = embed "../test/cases/"
 
-fn example_file(name: Str) -> Text {
-  (_, bytes) =
-    example_files.first_where(file => file.0 == name) else panic("there's no such example")
+fn kept_file(name: Str) -> Text {
+  (_, bytes) = examples.first_where(file => file.0 == name)
+    else corner_cases.first_where(file => file.0 == name)
+    else panic("there's no such file")
   bytes.utf8_lossy()
+}
+
+fn kept_outcome(name: Str) -> CommandResult { CommandResult { stdout: kept_file("{name}.out") } }
+
+test "the example prints what's kept beside it, from a file or from standard input" with scenarios {
+  expect stockpile("run example") == kept_outcome("late-load")
+  expect run_scenario(kept_file("late-load.txt")) == kept_outcome("late-load")
+}
+
+test "--quiet prints just the summary" with scenarios {
+  outcome = stockpile("run example -q")
+  (_, after_timeline) = kept_file("late-load.out").cut_text("\n\n")
+  expect outcome.stdout == after_timeline
 }
 
 test "the examples with amendments print what's kept beside them" with scenarios {
@@ -53,17 +61,7 @@ test "the examples with amendments print what's kept beside them" with scenarios
     "assay-oversized",
     "renumbered",
   )
-  with_tool(() => {
-    expect run_command("run - {calm}", input: example_file("{name}.txt"))
-      == CommandResult { stdout: example_file("{name}.out") }
-  })
-}
-
-const case_files = embed "../test/cases/"
-
-fn case_file(name: Str) -> Text {
-  (_, bytes) = case_files.first_where(file => file.0 == name) else panic("there's no such case")
-  bytes.utf8_lossy()
+  expect run_scenario(kept_file("{name}.txt"), calm) == kept_outcome(name)
 }
 
 test "the corner cases print what's kept beside them" with scenarios {
@@ -75,18 +73,12 @@ test "the corner cases print what's kept beside them" with scenarios {
     ("moved-shipment", ""),
     ("room-for-assay", ""),
   )
-  with_tool(() => {
-    expect run_command("run - {calm} {options}", input: case_file("{name}.txt"))
-      == CommandResult { stdout: case_file("{name}.out") }
-  })
+  expect run_scenario(kept_file("{name}.txt"), "{calm} {options}") == kept_outcome(name)
 }
 
 test "a seed keeps giving the same random run" with scenarios {
   command = "random --seed 7 --piles 2 --weighings 12 --amendments 4"
-  with_tool(() => {
-    expect run_command("{command} --loss 30 --repeats 50 --delay 600")
-      == CommandResult { stdout: case_file("random-seed-7.out") }
-  })
+  expect stockpile("{command} --loss 30 --repeats 50 --delay 600") == kept_outcome("random-seed-7")
 }
 
 test "a carriage return ends a line, and its comment" with scenarios {
@@ -104,11 +96,9 @@ test "a carriage return ends a line, and its comment" with scenarios {
       "stations pit lab\r\npiles north # one pile\r06:00 pit load north 40000 8000\n07:00 pit load north 10000 1000\r\n08:00 pit ship north 20000\r09:00 lab void pit#2# keyed twice\r10:00 lab assay pit#1 12000\r\n",
     ),
   )
-  with_tool(() => {
-    expected = CommandResult { stdout: example_file("{name}.out") }
-    expect run_command("run - {calm}", input: example_file("{name}.txt")) == expected
-    expect run_command("run - {calm}", input: input) == expected
-  })
+  expected = kept_outcome(name)
+  expect run_scenario(kept_file("{name}.txt"), calm) == expected
+  expect run_scenario(input, calm) == expected
 }
 
 // Leaves out the spaces that line up the columns.
@@ -123,15 +113,13 @@ test "a shipment is reported when only its grade changes, down as well as up" wi
     09:00 pit load north 100000 10000 weighed 07:00
     09:10 pit load north 100000 35000 weighed 07:00
     """
-  with_tool(() => {
-    lines = lines_of(run_command("run - {calm}", input: input).stdout)
-    expect lines.filter(line => line.contains("port#1")) == [
-      "08:00:00 [port] port#1 shipment from north: 40,000 kg at 30.00%",
-      "09:00:00 [port] revises port#1 from 40,000 kg at 30.00% to 40,000 kg at 20.00%, -4,000 kg phosphate",
-      "09:10:00 [port] revises port#1 from 40,000 kg at 20.00% to 40,000 kg at 25.00%, +2,000 kg phosphate",
-      "port#1 08:00:00 shipment from north 40,000 12,000 -> 10,000 30.00% -> 25.00% 2",
-    ]
-  })
+  lines = lines_of(run_scenario(input, calm).stdout)
+  expect lines.filter(line => line.contains("port#1")) == [
+    "08:00:00 [port] port#1 shipment from north: 40,000 kg at 30.00%",
+    "09:00:00 [port] revises port#1 from 40,000 kg at 30.00% to 40,000 kg at 20.00%, -4,000 kg phosphate",
+    "09:10:00 [port] revises port#1 from 40,000 kg at 20.00% to 40,000 kg at 25.00%, +2,000 kg phosphate",
+    "port#1 08:00:00 shipment from north 40,000 12,000 -> 10,000 30.00% -> 25.00% 2",
+  ]
 }
 
 test "revisions too small to show in the grade are reported, even if they cancel out"
@@ -144,25 +132,21 @@ test "revisions too small to show in the grade are reported, even if they cancel
     09:00 port load north 10 2 weighed 07:00
     09:10 port load north 10 4 weighed 07:00
     """
-  with_tool(() => {
-    lines = lines_of(run_command("run -", input: input).stdout)
-    expect lines.filter(line => line.contains("port#2"))[1..] == [
-      "09:00:00 [port] revises port#2 from 100,000 kg at 30.00% to 100,000 kg at 30.00%, -1 kg phosphate",
-      "09:10:00 [port] revises port#2 from 100,000 kg at 30.00% to 100,000 kg at 30.00%, +1 kg phosphate",
-      "port#2 08:00:00 shipment from north 100,000 30,000 30.00% 2",
-    ]
-  })
+  lines = lines_of(run_scenario(input).stdout)
+  expect lines.filter(line => line.contains("port#2"))[1..] == [
+    "09:00:00 [port] revises port#2 from 100,000 kg at 30.00% to 100,000 kg at 30.00%, -1 kg phosphate",
+    "09:10:00 [port] revises port#2 from 100,000 kg at 30.00% to 100,000 kg at 30.00%, +1 kg phosphate",
+    "port#2 08:00:00 shipment from north 100,000 30,000 30.00% 2",
+  ]
 }
 
 test "--checkpoint-every sets how far back a late record goes, also after a crash" with scenarios {
   (interval, replayed) = each((1, 1), (4, 2), (7, 3), (10, 10))
   loads = List.filled_by(10, hour => "{hour}:00 pit load north 100 30\n").join("")
   late = "10:00 pit crash\n11:00 pit load north 100 10 weighed 08:30"
-  with_tool(() => {
-    input = "stations pit\npiles north\n{loads}{late}"
-    expect run_command("run - --checkpoint-every {interval}", input: input).stdout
-      .contains("rewinds north and replays {replayed} of 10 records")
-  })
+  input = "stations pit\npiles north\n{loads}{late}"
+  expect run_scenario(input, "--checkpoint-every {interval}").stdout
+    .contains("rewinds north and replays {replayed} of 10 records")
 }
 
 test "an amendment that's waiting or changes nothing rewinds nothing, nor does a ticket that arrives void"
@@ -178,18 +162,16 @@ test "an amendment that's waiting or changes nothing rewinds nothing, nor does a
     06:50 lab void lab#1
     07:00 lab void lab#1
     """
-  with_tool(() => {
-    lines = lines_of(run_command("run - {calm}", input: input).stdout)
-    expect lines.filter(line => line.contains("[lab]"))[1..] == [
-      "06:30:00 [lab] voids pit#1",
-      "06:40:00 [lab] corrects lab#1 to ship north 0",
-      "06:50:00 [lab] voids lab#1",
-      "06:50:00 [lab] gets 1 late record, rewinds north and replays 0 of 1 record",
-      "06:50:00 [lab] revises lab#1 from nothing to void, +0 kg phosphate",
-      "07:00:00 [lab] voids lab#1",
-      "07:01:00 [lab] gets 1 late record, rewinds nothing and replays 0 of 1 record",
-    ]
-  })
+  lines = lines_of(run_scenario(input, calm).stdout)
+  expect lines.filter(line => line.contains("[lab]"))[1..] == [
+    "06:30:00 [lab] voids pit#1",
+    "06:40:00 [lab] corrects lab#1 to ship north 0",
+    "06:50:00 [lab] voids lab#1",
+    "06:50:00 [lab] gets 1 late record, rewinds north and replays 0 of 1 record",
+    "06:50:00 [lab] revises lab#1 from nothing to void, +0 kg phosphate",
+    "07:00:00 [lab] voids lab#1",
+    "07:01:00 [lab] gets 1 late record, rewinds nothing and replays 0 of 1 record",
+  ]
 }
 
 test "an amendment on paper ranks by its step's time, and not by the restart's" with scenarios {
@@ -202,11 +184,9 @@ test "an amendment on paper ranks by its step's time, and not by the restart's" 
     06:30 pit correct pit#1 load north 100 40
     07:00 lab restart
     """
-  with_tool(() => {
-    lines = lines_of(run_command("run - {calm}", input: input).stdout)
-    expect lines.has("06:20:00 [lab] is down, so a void of pit#1 waits on paper")
-    expect lines.has("pit#1 06:00:00 load north 100 30 load north 100 40 2")
-  })
+  lines = lines_of(run_scenario(input, calm).stdout)
+  expect lines.has("06:20:00 [lab] is down, so a void of pit#1 waits on paper")
+  expect lines.has("pit#1 06:00:00 load north 100 30 load north 100 40 2")
 }
 
 test "an assay that ends up larger than its load doesn't count, and is listed" with scenarios {
@@ -220,21 +200,19 @@ test "an assay that ends up larger than its load doesn't count, and is listed" w
     09:00 pit assay pit#2 14000
     10:00 pit correct pit#2 load north 4000 800
     """
-  with_tool(() => {
-    outcome = run_command("run -", input: input)
-    expect outcome.exit_code == 0
-    lines = lines_of(outcome.stdout)
-    expect lines.filter(line => line.contains("revises pit#3")) == [
-      "09:00:00 [pit] revises pit#3 from 10,000 kg at 20.00% to 10,000 kg at 27.50%, +750 kg phosphate",
-      "10:00:00 [pit] revises pit#3 from 10,000 kg at 27.50% to 10,000 kg at 20.00%, -750 kg phosphate",
-    ]
-    expect lines.split_where(line => line.is_empty())[4] == [
-      "Assays larger than their load, and not counted",
-      "ticket weighed movement rock kg assay kg",
-      "pit#1 06:00:00 load onto north 40,000 40,001",
-      "pit#2 06:10:00 load onto north 4,000 14,000",
-    ]
-  })
+  outcome = run_scenario(input)
+  expect outcome.exit_code == 0
+  lines = lines_of(outcome.stdout)
+  expect lines.filter(line => line.contains("revises pit#3")) == [
+    "09:00:00 [pit] revises pit#3 from 10,000 kg at 20.00% to 10,000 kg at 27.50%, +750 kg phosphate",
+    "10:00:00 [pit] revises pit#3 from 10,000 kg at 27.50% to 10,000 kg at 20.00%, -750 kg phosphate",
+  ]
+  expect lines.split_where(line => line.is_empty())[4] == [
+    "Assays larger than their load, and not counted",
+    "ticket weighed movement rock kg assay kg",
+    "pit#1 06:00:00 load onto north 40,000 40,001",
+    "pit#2 06:10:00 load onto north 4,000 14,000",
+  ]
 }
 
 test "an assay counts at a station once the correction that makes room for it arrives"
@@ -250,15 +228,13 @@ test "an assay counts at a station once the correction that makes room for it ar
     10:00 lab reconnect
     10:10 lab show
     """
-  with_tool(() => {
-    outcome = run_command("run - {calm}", input: input)
-    expect outcome.exit_code == 0
-    expect lines_of(outcome.stdout).filter(line => line.contains("sees")) == [
-      "09:10:00 [lab] sees 4,000 kg at 20.00% in north",
-      "10:10:00 [lab] sees 40,000 kg at 35.00% in north",
-    ]
-    expect not outcome.stdout.contains("Assays larger")
-  })
+  outcome = run_scenario(input, calm)
+  expect outcome.exit_code == 0
+  expect lines_of(outcome.stdout).filter(line => line.contains("sees")) == [
+    "09:10:00 [lab] sees 4,000 kg at 20.00% in north",
+    "10:10:00 [lab] sees 40,000 kg at 35.00% in north",
+  ]
+  expect not outcome.stdout.contains("Assays larger")
 }
 
 type Weighings = List<(Sketch, Small)> where it.size <= 40
@@ -282,20 +258,17 @@ test "every estimate, revision and table of ore is printed as the model says" (
 
   scenario = Scenario { mine: small_mine, steps }
   expected = model_output.on_a_calm_network(scenario)
-  with_tool(() => {
-    outcome = run_command("run - {calm}", input: scenario.lines().join("\n"))
-    expect outcome.exit_code == 0
-    lines = lines_of(outcome.stdout)
-    sections = lines.split_where(line => line.is_empty())
-    expect sections[0].filter(line => not line.contains("late record")) == expected.timeline
-    expect sections[1] == expected.piles
-    expect sections[2] == expected.revised_shipments
-    extra =
-      [expected.amended_tickets, expected.oversized_assays].filter(rows => not rows.is_empty())
-    for at, rows in extra { expect sections[3 + at] == rows }
-    expect sections[3 + extra.size] == expected.short_removals
-    expect sections[6 + extra.size] == expected.balance
-  })
+  outcome = run_scenario(scenario.lines().join("\n"), calm)
+  expect outcome.exit_code == 0
+  lines = lines_of(outcome.stdout)
+  sections = lines.split_where(line => line.is_empty())
+  expect sections[0].filter(line => not line.contains("late record")) == expected.timeline
+  expect sections[1] == expected.piles
+  expect sections[2] == expected.revised_shipments
+  extra = [expected.amended_tickets, expected.oversized_assays].filter(rows => not rows.is_empty())
+  for at, rows in extra { expect sections[3 + at] == rows }
+  expect sections[3 + extra.size] == expected.short_removals
+  expect sections[6 + extra.size] == expected.balance
 }
 
 test "a station that's down shows nothing, and a step that changes nothing is passed over"
@@ -311,15 +284,13 @@ test "a station that's down shows nothing, and a step that changes nothing is pa
     08:05 pit crash
     08:06 pit show
     """
-  with_tool(() => {
-    expect run_command("run -", input: input).stdout.split_text("\n\n")[0].lines() == [
-      "08:02:00 [pit] is disconnected",
-      "08:04:00 [pit] crashes",
-      "08:06:00 [pit] is down, and has nothing to show",
-      "08:06:00 [pit] is reconnected",
-      "08:06:00 [pit] restarts from its snapshot, and replays 0 of 0 records",
-    ]
-  })
+  expect run_scenario(input).stdout.split_text("\n\n")[0].lines() == [
+    "08:02:00 [pit] is disconnected",
+    "08:04:00 [pit] crashes",
+    "08:06:00 [pit] is down, and has nothing to show",
+    "08:06:00 [pit] is reconnected",
+    "08:06:00 [pit] restarts from its snapshot, and replays 0 of 0 records",
+  ]
 }
 
 test "the heaviest weights are moved and printed exactly" with scenarios {
@@ -330,33 +301,27 @@ test "the heaviest weights are moved and printed exactly" with scenarios {
     03:00 b ship y 9223372036854775807
     04:00 a load x 9223372036854775807 9223372036854775806 weighed 01:00
     """
-  with_tool(() => {
-    outcome = run_command("run -", input: input)
-    expect outcome.exit_code == 0
-    expect outcome.stdout.contains("(SHORT by 1 kg), +9,223,372,036,854,775,805 kg phosphate")
-  })
+  outcome = run_scenario(input)
+  expect outcome.exit_code == 0
+  expect outcome.stdout.contains("(SHORT by 1 kg), +9,223,372,036,854,775,805 kg phosphate")
 }
 
 test "a random run passes its audit, and its printed scenario repeats it" (seed: Int)
     with scenarios {
   command = "random --weighings 40 --seed {seed}{each("", " --amendments 15")}"
-  with_tool(() => {
-    direct = run_command(command)
-    expect direct.stdout.contains("Amended tickets") == command.contains("--amendments")
-    scenario = run_command("{command} --print-scenario").stdout
-    expect direct.exit_code == 0
-    expect direct.stdout.ends_with("Every station matches a replay of 40 records from the start.\n")
-    expect run_command("run - --seed {seed}", input: scenario) == direct
-  })
+  direct = stockpile(command)
+  expect direct.stdout.contains("Amended tickets") == command.contains("--amendments")
+  scenario = stockpile("{command} --print-scenario").stdout
+  expect direct.exit_code == 0
+  expect direct.stdout.ends_with("Every station matches a replay of 40 records from the start.\n")
+  expect run_scenario(scenario, "--seed {seed}") == direct
 }
 
 test "random refuses amendments if there are no weighings" with scenarios {
-  with_tool(() => {
-    expect run_command("random --weighings 0 --amendments 0").exit_code == 0
-    outcome = run_command("random --weighings 0 --amendments 1")
-    expect (outcome.exit_code, outcome.stdout) == (2, "")
-    expect outcome.stderr.contains("--amendments needs at least one weighing")
-  })
+  expect stockpile("random --weighings 0 --amendments 0").exit_code == 0
+  outcome = stockpile("random --weighings 0 --amendments 1")
+  expect (outcome.exit_code, outcome.stdout) == (2, "")
+  expect outcome.stderr.contains("--amendments needs at least one weighing")
 }
 
 // No scenario should make a station differ, so this audits a simulation that hasn't been run.
@@ -375,26 +340,20 @@ fn refusal(message: Str) -> CommandResult {
 }
 
 test "input that can't be used exits with 2, and says why" with scenarios {
-  with_tool(() => {
-    expect run_command("run x") == refusal("\"x\": no such file or folder")
-    expect run_command("run -", input: [0xff]) == refusal("the scenario isn't UTF-8")
-    expect run_command("run -", input: "stations a\npiles b\n08:00 a ship c 1")
-      == refusal("line 3: that pile isn't on the `piles` line")
-    for option in ["--loss 100", "--repeats 101", "--delay -1", "--checkpoint-every 0"] {
-      expect run_command("run example {option}").exit_code == 2
-    }
-  })
+  expect stockpile("run x") == refusal("\"x\": no such file or folder")
+  expect run_scenario([0xff]) == refusal("the scenario isn't UTF-8")
+  expect run_scenario("stations a\npiles b\n08:00 a ship c 1")
+    == refusal("line 3: that pile isn't on the `piles` line")
+  for option in ["--loss 100", "--repeats 101", "--delay -1", "--checkpoint-every 0"] {
+    expect stockpile("run example {option}").exit_code == 2
+  }
 }
 
 test "a refusal counts the lines that carriage returns end" with scenarios {
   mixed = "stations pit\r\npiles north\r# day shift\n\r06:00 pit load north 40000 8000\r\r\n07:00 pit ship south 1000\n"
   split_step = "stations pit\npiles north\n06:00 pit load north\r40000 8000\n"
-  with_tool(() => {
-    expect run_command("run -", input: mixed)
-      == refusal("line 7: that pile isn't on the `piles` line")
-    expect run_command("run -", input: split_step)
-      == refusal("line 3: {parser.Problem.bad_action.message}")
-  })
+  expect run_scenario(mixed) == refusal("line 7: that pile isn't on the `piles` line")
+  expect run_scenario(split_step) == refusal("line 3: {parser.Problem.bad_action.message}")
 }
 
 test "a bad amendment exits with 2, and gives its line" with scenarios {
@@ -416,10 +375,7 @@ test "a bad amendment exits with 2, and gives its line" with scenarios {
       "line 5: the loads add up to more than 2^63 - 1 kg",
     ),
   )
-  with_tool(() => {
-    expect run_command("run -", input: "stations pit\npiles north south\n{steps}")
-      == refusal(message)
-  })
+  expect run_scenario("stations pit\npiles north south\n{steps}") == refusal(message)
 }
 
 test "a bad assay exits with 2, and gives its line" with scenarios {
@@ -436,33 +392,25 @@ test "a bad assay exits with 2, and gives its line" with scenarios {
     ("07:00 lab assay pit#1 9000.5\n", "line 4: expected whole kilograms, from 0 to 2^63 - 1"),
   )
   start = "stations pit lab port\npiles north south blend\n06:00 pit load north 40000 8000\n"
-  with_tool(() => {
-    expect run_command("run -", input: "{start}{steps}") == refusal(message)
-  })
+  expect run_scenario("{start}{steps}") == refusal(message)
 }
 
 test "a mistake on a later line is reported before an unknown ticket" with scenarios {
   input = "stations pit\npiles north\n06:00 pit void pit#1\n07:00 pit transfer north north 1000\n"
-  with_tool(() => {
-    expect run_command("run -", input: input)
-      == refusal("line 4: a transfer needs two different piles")
-  })
+  expect run_scenario(input) == refusal("line 4: a transfer needs two different piles")
 }
 
 test "a damaged scenario is refused or else runs to its end" (position: u16, new_byte: u8?)
     with scenarios {
-  var input =
-    example_file(each("late-load.txt", "competing.txt", "assay-corrected.txt")).into_bytes()
+  var input = kept_file(each("late-load.txt", "competing.txt", "assay-corrected.txt")).into_bytes()
   index = Int(position) % input.size
   if new_byte is some(byte) { input[index] = byte } else { input.truncate(index) }
-  with_tool(() => {
-    outcome = run_command("run -", input: input)
-    expect outcome.exit_code == if outcome.stderr.is_empty() { 0 } else { 2 }
-  })
+  outcome = run_scenario(input)
+  expect outcome.exit_code == if outcome.stderr.is_empty() { 0 } else { 2 }
 }
 
 test "a reader that goes away ends the tool with 141" with scenarios {
-  with_tool(() => {
+  on_machine(() => {
     process = start_command("run example")
     process.close_output()
     expect process.wait_for_exit(1m) == 141
