@@ -104,6 +104,16 @@ test "a carriage return ends a line, and its comment" with scenarios {
 // Leaves out the spaces that line up the columns.
 fn lines_of(output: Str) -> List<Text> { output.lines().map(line => line.words().list().join(" ")) }
 
+// The timeline and each part of the summary, which have blank lines between them.
+fn sections_of(output: Str) -> List<List<Text>> {
+  lines_of(output).split_where(line => line.is_empty()).map(lines => copy lines)
+}
+
+fn section(output: Str, title: Str) -> List<Text> {
+  sections_of(output).first_where(lines => lines is [first, ..] and first.starts_with(title))
+    else panic("there's no such section")
+}
+
 test "a shipment is reported when only its grade changes, down as well as up" with scenarios {
   input = """
     stations pit port
@@ -202,12 +212,11 @@ test "an assay that ends up larger than its load doesn't count, and is listed" w
     """
   outcome = run_scenario(input)
   expect outcome.exit_code == 0
-  lines = lines_of(outcome.stdout)
-  expect lines.filter(line => line.contains("revises pit#3")) == [
+  expect lines_of(outcome.stdout).filter(line => line.contains("revises pit#3")) == [
     "09:00:00 [pit] revises pit#3 from 10,000 kg at 20.00% to 10,000 kg at 27.50%, +750 kg phosphate",
     "10:00:00 [pit] revises pit#3 from 10,000 kg at 27.50% to 10,000 kg at 20.00%, -750 kg phosphate",
   ]
-  expect lines.split_where(line => line.is_empty())[4] == [
+  expect section(outcome.stdout, "Assays larger") == [
     "Assays larger than their load, and not counted",
     "ticket weighed movement rock kg assay kg",
     "pit#1 06:00:00 load onto north 40,000 40,001",
@@ -260,15 +269,23 @@ test "every estimate, revision and table of ore is printed as the model says" (
   expected = model_output.on_a_calm_network(scenario)
   outcome = run_scenario(scenario.lines().join("\n"), calm)
   expect outcome.exit_code == 0
-  lines = lines_of(outcome.stdout)
-  sections = lines.split_where(line => line.is_empty())
-  expect sections[0].filter(line => not line.contains("late record")) == expected.timeline
-  expect sections[1] == expected.piles
-  expect sections[2] == expected.revised_shipments
-  extra = [expected.amended_tickets, expected.oversized_assays].filter(rows => not rows.is_empty())
-  for at, rows in extra { expect sections[3 + at] == rows }
-  expect sections[3 + extra.size] == expected.short_removals
-  expect sections[6 + extra.size] == expected.balance
+  sections = sections_of(outcome.stdout)
+  (printed_timeline, printed_summary) = (sections[0], sections[1..])
+  expect printed_timeline.filter(line => not line.contains("late record")) == expected.timeline
+
+  // The model only knows about ore, so of the other sections this checks just the place.
+  expect printed_summary
+    == [
+      expected.piles,
+      expected.revised_shipments,
+      expected.amended_tickets,
+      expected.oversized_assays,
+      expected.short_removals,
+      section(outcome.stdout, "History replayed"),
+      section(outcome.stdout, "Messages"),
+      expected.balance,
+      section(outcome.stdout, "Every station matches"),
+    ].filter(lines => not lines.is_empty())
 }
 
 test "a station that's down shows nothing, and a step that changes nothing is passed over"
@@ -356,42 +373,33 @@ test "a refusal counts the lines that carriage returns end" with scenarios {
   expect run_scenario(split_step) == refusal("line 3: {parser.Problem.bad_action.message}")
 }
 
-test "a bad amendment exits with 2, and gives its line" with scenarios {
+test "a bad correction, void or assay exits with 2, and gives its line" with scenarios {
+  start = "stations pit lab port\npiles north south blend\n06:00 pit load north 40000 8000\n"
   (steps, message) = each(
+    ("05:00 pit void pit#1\n", "line 4: no earlier step issues that ticket"),
+    ("05:00 lab assay pit#1 9000\n", "line 4: no earlier step issues that ticket"),
     (
-      "07:00 pit load north 1000 200\n06:30 pit void pit#1\n",
-      "line 4: no earlier step issues that ticket",
-    ),
-    (
-      "06:00 pit load north 1000 200\n06:30 pit void pit#1\n07:00 pit correct pit#1 ship north 1000\n",
+      "06:30 pit void pit#1\n07:00 pit correct pit#1 ship north 1000\n",
       "line 5: a correction can't change a ticket's kind",
     ),
-    (
-      "06:00 pit load north 1000 200\n06:30 pit correct pit#1 load south 1000 200\n07:00 pit correct pit#1 load north 1000 200 weighed 05:00\n",
-      "line 5: an amendment can't have a `weighed` time",
-    ),
-    (
-      "06:00 pit load north 9223372036854775806 0\n06:30 pit correct pit#1 load north 1 0\n07:00 pit correct pit#1 load north 1 1\n",
-      "line 5: the loads add up to more than 2^63 - 1 kg",
-    ),
-  )
-  expect run_scenario("stations pit\npiles north south\n{steps}") == refusal(message)
-}
-
-test "a bad assay exits with 2, and gives its line" with scenarios {
-  (steps, message) = each(
     (
       "07:00 port ship north 10000\n08:00 lab assay port#1 2000\n",
       "line 5: only a load can be assayed",
     ),
-    ("05:00 lab assay pit#1 9000\n", "line 4: no earlier step issues that ticket"),
+    (
+      "06:30 pit correct pit#1 load south 1000 200\n07:00 pit correct pit#1 load north 1000 200 weighed 05:00\n",
+      "line 5: an amendment can't have a `weighed` time",
+    ),
     (
       "07:00 lab assay pit#1 9000\n08:00 lab assay pit#1 9500 weighed 06:00\n",
       "line 5: an amendment can't have a `weighed` time",
     ),
+    (
+      "06:10 pit load north 9223372036854735806 0\n06:30 pit correct pit#2 load north 1 0\n07:00 pit correct pit#2 load north 1 1\n",
+      "line 6: the loads add up to more than 2^63 - 1 kg",
+    ),
     ("07:00 lab assay pit#1 9000.5\n", "line 4: expected whole kilograms, from 0 to 2^63 - 1"),
   )
-  start = "stations pit lab port\npiles north south blend\n06:00 pit load north 40000 8000\n"
   expect run_scenario("{start}{steps}") == refusal(message)
 }
 
