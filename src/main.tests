@@ -1,9 +1,22 @@
-// These tests run the real main on a simulated machine.
+// These tests run the real main on a simulated machine. After the helpers come whole runs, late
+// records, amendments, generated scenarios, and then refusals and other exit codes.
 import system { FakeLog }
 import server/scenarios { CommandResult, run_command, start_command }
 import ./helpers { AmendmentSketch, Sketch, Small, small_mine, with_amendments }
 import ./model_output
 import ./scenario { Step }
+
+const examples = embed "../examples/"
+const corner_cases = embed "../test/cases/"
+
+fn kept_file(name: Str) -> Text {
+  (_, bytes) = examples.first_where(file => file.0 == name)
+    else corner_cases.first_where(file => file.0 == name)
+    else panic("there's no such file")
+  bytes.utf8_lossy()
+}
+
+fn kept_outcome(name: Str) -> CommandResult { CommandResult { stdout: kept_file("{name}.out") } }
 
 // The machine has late-load.txt as the file `example`.
 fn on_machine(scene: fn()) {
@@ -23,17 +36,24 @@ fn run_scenario(input: [u8], options: Str = "") -> CommandResult {
 // On this network, each weighing reaches every station before the next one is made.
 const calm = "--loss 0 --repeats 0 --delay 0"
 
-const examples = embed "../examples/"
-const corner_cases = embed "../test/cases/"
+// Leaves out the spaces that line up the columns.
+fn lines_of(output: Str) -> List<Text> { output.lines().map(line => line.words().list().join(" ")) }
 
-fn kept_file(name: Str) -> Text {
-  (_, bytes) = examples.first_where(file => file.0 == name)
-    else corner_cases.first_where(file => file.0 == name)
-    else panic("there's no such file")
-  bytes.utf8_lossy()
+// The timeline and each part of the summary, which have blank lines between them.
+fn sections_of(output: Str) -> List<List<Text>> {
+  lines_of(output).split_where(line => line.is_empty()).map(lines => copy lines)
 }
 
-fn kept_outcome(name: Str) -> CommandResult { CommandResult { stdout: kept_file("{name}.out") } }
+fn section(output: Str, title: Str) -> List<Text> {
+  sections_of(output).first_where(lines => lines is [first, ..] and first.starts_with(title))
+    else panic("there's no such section")
+}
+
+fn refusal(message: Str) -> CommandResult {
+  CommandResult { exit_code: 2, stderr: "stockpile: {message}\n" }
+}
+
+// --- Whole runs, whose output is kept in a file ---
 
 test "the example prints what's kept beside it, from a file or from standard input" with scenarios {
   expect stockpile("run example") == kept_outcome("late-load")
@@ -101,18 +121,7 @@ test "a carriage return ends a line, and its comment" with scenarios {
   expect run_scenario(input, calm) == expected
 }
 
-// Leaves out the spaces that line up the columns.
-fn lines_of(output: Str) -> List<Text> { output.lines().map(line => line.words().list().join(" ")) }
-
-// The timeline and each part of the summary, which have blank lines between them.
-fn sections_of(output: Str) -> List<List<Text>> {
-  lines_of(output).split_where(line => line.is_empty()).map(lines => copy lines)
-}
-
-fn section(output: Str, title: Str) -> List<Text> {
-  sections_of(output).first_where(lines => lines is [first, ..] and first.starts_with(title))
-    else panic("there's no such section")
-}
+// --- Late records, crashes and extreme weights ---
 
 test "a shipment is reported when only its grade changes, down as well as up" with scenarios {
   input = """
@@ -158,6 +167,43 @@ test "--checkpoint-every sets how far back a late record goes, also after a cras
   expect run_scenario(input, "--checkpoint-every {interval}").stdout
     .contains("rewinds north and replays {replayed} of 10 records")
 }
+
+test "a station that's down shows nothing, and a step that changes nothing is passed over"
+    with scenarios {
+  input = """
+    stations pit
+    piles north
+    08:00 pit reconnect
+    08:01 pit restart
+    08:02 pit disconnect
+    08:03 pit disconnect
+    08:04 pit crash
+    08:05 pit crash
+    08:06 pit show
+    """
+  expect run_scenario(input).stdout.split_text("\n\n")[0].lines() == [
+    "08:02:00 [pit] is disconnected",
+    "08:04:00 [pit] crashes",
+    "08:06:00 [pit] is down, and has nothing to show",
+    "08:06:00 [pit] is reconnected",
+    "08:06:00 [pit] restarts from its snapshot, and replays 0 of 0 records",
+  ]
+}
+
+test "the heaviest weights are moved and printed exactly" with scenarios {
+  input = """
+    stations a b
+    piles x y
+    02:00 b transfer x y 9223372036854775806
+    03:00 b ship y 9223372036854775807
+    04:00 a load x 9223372036854775807 9223372036854775806 weighed 01:00
+    """
+  outcome = run_scenario(input)
+  expect outcome.exit_code == 0
+  expect outcome.stdout.contains("(SHORT by 1 kg), +9,223,372,036,854,775,805 kg phosphate")
+}
+
+// --- Amendments ---
 
 test "an amendment that's waiting or changes nothing rewinds nothing, nor does a ticket that arrives void"
     with scenarios {
@@ -246,6 +292,8 @@ test "an assay counts at a station once the correction that makes room for it ar
   expect not outcome.stdout.contains("Assays larger")
 }
 
+// --- Generated scenarios ---
+
 type Weighings = List<(Sketch, Small)> where it.size <= 40
 type Amendments = List<AmendmentSketch> where it.size <= 20
 
@@ -288,41 +336,6 @@ test "every estimate, revision and table of ore is printed as the model says" (
     ].filter(lines => not lines.is_empty())
 }
 
-test "a station that's down shows nothing, and a step that changes nothing is passed over"
-    with scenarios {
-  input = """
-    stations pit
-    piles north
-    08:00 pit reconnect
-    08:01 pit restart
-    08:02 pit disconnect
-    08:03 pit disconnect
-    08:04 pit crash
-    08:05 pit crash
-    08:06 pit show
-    """
-  expect run_scenario(input).stdout.split_text("\n\n")[0].lines() == [
-    "08:02:00 [pit] is disconnected",
-    "08:04:00 [pit] crashes",
-    "08:06:00 [pit] is down, and has nothing to show",
-    "08:06:00 [pit] is reconnected",
-    "08:06:00 [pit] restarts from its snapshot, and replays 0 of 0 records",
-  ]
-}
-
-test "the heaviest weights are moved and printed exactly" with scenarios {
-  input = """
-    stations a b
-    piles x y
-    02:00 b transfer x y 9223372036854775806
-    03:00 b ship y 9223372036854775807
-    04:00 a load x 9223372036854775807 9223372036854775806 weighed 01:00
-    """
-  outcome = run_scenario(input)
-  expect outcome.exit_code == 0
-  expect outcome.stdout.contains("(SHORT by 1 kg), +9,223,372,036,854,775,805 kg phosphate")
-}
-
 test "a random run passes its audit, and its printed scenario repeats it" (seed: Int)
     with scenarios {
   command = "random --weighings 40 --seed {seed}{each("", " --amendments 15")}"
@@ -334,27 +347,16 @@ test "a random run passes its audit, and its printed scenario repeats it" (seed:
   expect run_scenario(scenario, "--seed {seed}") == direct
 }
 
-test "random refuses amendments if there are no weighings" with scenarios {
-  expect stockpile("random --weighings 0 --amendments 0").exit_code == 0
-  outcome = stockpile("random --weighings 0 --amendments 1")
-  expect (outcome.exit_code, outcome.stdout) == (2, "")
-  expect outcome.stderr.contains("--amendments needs at least one weighing")
+test "a damaged scenario is refused or else runs to its end" (position: u16, new_byte: u8?)
+    with scenarios {
+  var input = kept_file(each("late-load.txt", "competing.txt", "assay-corrected.txt")).into_bytes()
+  index = Int(position) % input.size
+  if new_byte is some(byte) { input[index] = byte } else { input.truncate(index) }
+  outcome = run_scenario(input)
+  expect outcome.exit_code == if outcome.stderr.is_empty() { 0 } else { 2 }
 }
 
-// No scenario should make a station differ, so this audits a simulation that hasn't been run.
-test "stations that differ from a full replay are named, and the exit code is 1"
-    with Log = FakeLog() {
-  scenario = parser.parse("stations pit port\npiles north\n08:00 pit load north 100 30")
-  settings =
-    Options { quiet: true, command: :random(RandomOptions { print_scenario: false }) }.settings()
-  expect report_audit(scenario, Simulation(scenario, settings)) == 1
-  expect Log.lines == ["stockpile: these stations differ from a full replay: pit, port"]
-  expect Console.print never called
-}
-
-fn refusal(message: Str) -> CommandResult {
-  CommandResult { exit_code: 2, stderr: "stockpile: {message}\n" }
-}
+// --- Refusals and other exit codes ---
 
 test "input that can't be used exits with 2, and says why" with scenarios {
   expect stockpile("run x") == refusal("\"x\": no such file or folder")
@@ -364,6 +366,13 @@ test "input that can't be used exits with 2, and says why" with scenarios {
   for option in ["--loss 100", "--repeats 101", "--delay -1", "--checkpoint-every 0"] {
     expect stockpile("run example {option}").exit_code == 2
   }
+}
+
+test "random refuses amendments if there are no weighings" with scenarios {
+  expect stockpile("random --weighings 0 --amendments 0").exit_code == 0
+  outcome = stockpile("random --weighings 0 --amendments 1")
+  expect (outcome.exit_code, outcome.stdout) == (2, "")
+  expect outcome.stderr.contains("--amendments needs at least one weighing")
 }
 
 test "a refusal counts the lines that carriage returns end" with scenarios {
@@ -408,13 +417,15 @@ test "a mistake on a later line is reported before an unknown ticket" with scena
   expect run_scenario(input) == refusal("line 4: a transfer needs two different piles")
 }
 
-test "a damaged scenario is refused or else runs to its end" (position: u16, new_byte: u8?)
-    with scenarios {
-  var input = kept_file(each("late-load.txt", "competing.txt", "assay-corrected.txt")).into_bytes()
-  index = Int(position) % input.size
-  if new_byte is some(byte) { input[index] = byte } else { input.truncate(index) }
-  outcome = run_scenario(input)
-  expect outcome.exit_code == if outcome.stderr.is_empty() { 0 } else { 2 }
+// No scenario should make a station differ, so this audits a simulation that hasn't been run.
+test "stations that differ from a full replay are named, and the exit code is 1"
+    with Log = FakeLog() {
+  scenario = parser.parse("stations pit port\npiles north\n08:00 pit load north 100 30")
+  settings =
+    Options { quiet: true, command: :random(RandomOptions { print_scenario: false }) }.settings()
+  expect report_audit(scenario, Simulation(scenario, settings)) == 1
+  expect Log.lines == ["stockpile: these stations differ from a full replay: pit, port"]
+  expect Console.print never called
 }
 
 test "a reader that goes away ends the tool with 141" with scenarios {
