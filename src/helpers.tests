@@ -6,13 +6,17 @@ import ./ore { Kilograms, Ore }
 import ./records { Movement, Pile, Record, Stamp, TicketName }
 import ./scenario { Mine, Step }
 
+pub fn load_onto(pile: Pile, rock: Kilograms, phosphate: Kilograms) -> Movement {
+  :load(pile, Ore { rock, phosphate })
+}
+
 // Each of these has its time as its ticket number.
 pub fn record_at(time: Size, movement: Movement) -> Record {
   Record { stamp: Stamp { time, station: 0, number: time }, movement }
 }
 
 pub fn load(time: Size, pile: Pile, rock: Kilograms, phosphate: Kilograms) -> Record {
-  record_at(time, :load(pile, Ore { rock, phosphate }))
+  record_at(time, load_onto(pile, rock, phosphate))
 }
 
 pub fn transfer(time: Size, from: Pile, to: Pile, rock: Kilograms) -> Record {
