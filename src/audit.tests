@@ -1,13 +1,13 @@
-import ./helpers { load }
-import ./network { Faults }
+import ./helpers { calm, load }
 import ./parser
 import ./scenario { Step }
 import ./simulation { Settings }
 
+const settings = Settings { ..calm, checkpoint_interval: 1 }
+
 test "the audit notices a weighing that's missing, extra or different" {
   scenario = parser.parse("stations a b\npiles x\n00:00:01 a load x 100 30")
-  faults = Faults { loss: 0, repeats: 0, max_delay: 0 }
-  var simulation = Simulation(scenario, Settings { seed: 1, faults, checkpoint_interval: 1 })
+  var simulation = Simulation(scenario, settings)
   weighing = Entry.weighing(load(1, 0, 100, 30))
   expect disagreeing_stations(scenario.mine, simulation, [weighing]) == [0, 1]
 
@@ -59,8 +59,7 @@ test "the audit notices an amendment that's missing, extra or different, even if
     ],
   }
 
-  faults = Faults { loss: 0, repeats: 0, max_delay: 0 }
-  var simulation = Simulation(scenario, Settings { seed: 1, faults, checkpoint_interval: 1 })
+  var simulation = Simulation(scenario, settings)
   simulation.run()
   entries = entries_of(scenario)
   expect disagreeing_stations(scenario.mine, simulation, entries).is_empty()

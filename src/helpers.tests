@@ -1,10 +1,20 @@
-// Ways to write and generate records, and to compare a ledger with the model.
+// Settings for a simulation, and ways to write and generate records and to compare a ledger with
+// the model.
 import ./entries { Change }
 import ./ledger { Ledger }
 import ./model { Model, tickets_for }
+import ./network { Faults }
 import ./ore { Kilograms, Ore }
 import ./records { Movement, Pile, Record, Stamp, TicketName }
 import ./scenario { Mine, Step }
+import ./simulation { Settings }
+
+// Every message arrives, once and at once.
+pub const calm = Settings {
+  seed: 1,
+  faults: Faults { loss: 0, repeats: 0, max_delay: 0 },
+  checkpoint_interval: 2,
+}
 
 pub fn load_onto(pile: Pile, rock: Kilograms, phosphate: Kilograms) -> Movement {
   :load(pile, Ore { rock, phosphate })

@@ -1,17 +1,11 @@
 import ./audit
 import ./helpers {
-  AmendmentSketch, Sketch, Small, SmallPile, expect_agreement, pile_count, small_mine, tick,
+  AmendmentSketch, Sketch, Small, SmallPile, calm, expect_agreement, pile_count, small_mine, tick,
   with_amendments,
 }
-import ./model { amended_tickets_for, replay_everything, tickets_for }
+import ./model { amended_tickets_for, replay_everything }
 import ./parser
 import ./scenario { Control }
-
-const calm = Settings {
-  seed: 1,
-  faults: Faults { loss: 0, repeats: 0, max_delay: 0 },
-  checkpoint_interval: 2,
-}
 
 const rough = Faults { loss: 50, repeats: 50, max_delay: 200 }
 
@@ -28,28 +22,13 @@ fn Plan.step(self) -> Step {
   }
 }
 
-test "whatever fails, every station ends with the model's figures for every weighing" (
-  plans: List<Plan>,
-  seed: Int,
-) {
-  steps = plans.map(plan => plan.step())
-  var simulation = Simulation(
-    Scenario { mine: small_mine, steps },
-    Settings { ..calm, seed, faults: each(calm.faults, rough) },
-  )
-  simulation.run()
-  expected = replay_everything(tickets_for(steps), pile_count)
-  for station in 0..4 {
-    expect_agreement(simulation.ledger(station) else panic("it's still down"), expected)
-  }
-}
-
-test "whatever fails, every station ends with every amendment, and the figures of those that stand" (
+test "whatever fails, every station ends with every entry, and with the model's figures" (
   plans: List<Plan>,
   sketches: List<AmendmentSketch>,
   seed: Int,
 ) {
-  steps = with_amendments(plans.map(plan => plan.step()), sketches)
+  var steps = plans.map(plan => plan.step())
+  if each(false, true) { steps = with_amendments(steps, sketches) }
   scenario = Scenario { mine: small_mine, steps }
   var simulation = Simulation(scenario, Settings { ..calm, seed, faults: each(calm.faults, rough) })
   simulation.run()
