@@ -7,6 +7,8 @@ import random
 import re
 import subprocess
 
+Replay = collections.namedtuple("Replay", "piles cargoes shipments shortfalls")
+
 
 def stockpile(*arguments, input=None):
     command = [os.environ["PROGRAM"], *arguments]
@@ -32,8 +34,9 @@ def with_assays(scenario, count):
     return scenario + "".join(steps)
 
 
-# Returns each ticket as it was first keyed, and then its amendments, with the latest last.
-def weighings_in_order(scenario):
+# Returns the tickets in the order of history. Each has a list of its readings: as it was first keyed,
+# and then its amendments, with the latest last.
+def readings_by_ticket(scenario):
     lines = [line.split() for line in scenario.splitlines()]
     stations = lines[0][1:]
     tickets = collections.Counter()
@@ -93,7 +96,7 @@ def replay(scenario, tickets):
         else:
             target = pile if kind == "load" else rest[0]
             piles[target] = (piles[target][0] + rock, piles[target][1] + phosphate)
-    return piles, cargoes, shipments, shortfalls
+    return Replay(piles, cargoes, shipments, shortfalls)
 
 
 def cargo_text(rock, phosphate, shortfall):
@@ -134,50 +137,83 @@ def numbers(cells, side=-1):
     return tuple(int(cell.split(" -> ")[side].replace(",", "")) for cell in cells)
 
 
-def check(*options, assays=0):
-    scenario = stockpile("random", "--weighings", "100000", "--stations", "4", "--print-scenario", *options)
-    scenario = with_assays(scenario, assays)
-    output = stockpile("run", "-", "--loss", "30", input=scenario)
-    tickets = weighings_in_order(scenario)
-    piles, cargoes, shipments, shortfalls = replay(scenario, tickets)
+def check_piles(output, expected):
+    assert {name: numbers(row[:2]) for name, row in table(output, "Piles").items()} == expected.piles
 
-    assert {name: numbers(row[:2]) for name, row in table(output, "Piles").items()} == piles
-    assert {name: numbers(row[3:])[0] for name, row in table(output, "Removals").items()} == shortfalls
 
-    said, changes = follow_timeline(output)
-    moved = {ticket: cargo_text(*ore, shortfalls.get(ticket)) for ticket, ore in cargoes.items()}
+def check_short_removals(output, expected):
+    assert {name: numbers(row[3:])[0] for name, row in table(output, "Removals").items()} == expected.shortfalls
+
+
+def check_timeline(said, tickets, expected):
+    moved = {ticket: cargo_text(*ore, expected.shortfalls.get(ticket)) for ticket, ore in expected.cargoes.items()}
     assert said == dict.fromkeys(tickets, "void") | moved
 
-    if "--amendments" in options:
-        assert [(ticket, row[1:]) for ticket, row in table(output, "Amended tickets").items()] == [
-            (ticket, [" ".join(first), " ".join(final_reading([first, *later])[0]), f"{len(later):,}"])
-            for ticket, (first, *later) in tickets.items()
-            if later
-        ]
 
-    if assays:
-        oversized = {ticket: final_reading(readings)[1] for ticket, readings in tickets.items()}
-        assert [(ticket, numbers(row[3:])[0]) for ticket, row in table(output, "Assays larger").items()] == [
-            (ticket, assay) for ticket, assay in oversized.items() if assay
-        ]
+def check_amended_tickets(output, tickets):
+    assert [(ticket, row[1:]) for ticket, row in table(output, "Amended tickets").items()] == [
+        (ticket, [" ".join(first), " ".join(final_reading([first, *later])[0]), f"{len(later):,}"])
+        for ticket, (first, *later) in tickets.items()
+        if later
+    ]
 
-    revised = table(output, "Revised shipments")
+
+def check_oversized_assays(output, tickets):
+    oversized = {ticket: final_reading(readings)[1] for ticket, readings in tickets.items()}
+    assert [(ticket, numbers(row[3:])[0]) for ticket, row in table(output, "Assays larger").items()] == [
+        (ticket, assay) for ticket, assay in oversized.items() if assay
+    ]
+
+
+def check_revised_shipments(output, changes, expected):
+    revised, shipments = table(output, "Revised shipments"), expected.shipments
     assert revised.keys() == changes.keys() & shipments.keys()
     for ticket, row in revised.items():
         assert numbers(row[2:4]) == shipments[ticket], ticket
         assert numbers(row[3:4], side=0)[0] + sum(changes[ticket]) == shipments[ticket][1], ticket
         assert numbers(row[5:]) == (len(changes[ticket]),), ticket
 
+
+def check_balance(output, expected):
     loaded, shipped, in_piles = (numbers(row[:2]) for row in table(output, "Balance").values())
-    assert shipped == tuple(map(sum, zip(*shipments.values())))
-    assert in_piles == tuple(map(sum, zip(*piles.values())))
+    assert shipped == tuple(map(sum, zip(*expected.shipments.values())))
+    assert in_piles == tuple(map(sum, zip(*expected.piles.values())))
     assert loaded == tuple(map(sum, zip(shipped, in_piles)))
 
+
+def check_history_replayed(output):
     for station, row in table(output, "History replayed").items():
         replayed, from_start = numbers(row[3:])
         assert 0 < replayed < from_start / 50, station
 
 
-check()
-check("--amendments", "20000")
-check("--amendments", "20000", assays=5000)
+def check_output(output, scenario, has_amendments, has_assays):
+    tickets = readings_by_ticket(scenario)
+    expected = replay(scenario, tickets)
+    said, changes = follow_timeline(output)
+
+    check_timeline(said, tickets, expected)
+    check_piles(output, expected)
+    check_revised_shipments(output, changes, expected)
+    if has_amendments:
+        check_amended_tickets(output, tickets)
+    if has_assays:
+        check_oversized_assays(output, tickets)
+    check_short_removals(output, expected)
+    check_history_replayed(output)
+    check_balance(output, expected)
+
+
+def long_scenario(amendments, assays):
+    options = f"--weighings 100000 --stations 4 --amendments {amendments} --print-scenario"
+    return with_assays(stockpile("random", *options.split()), assays)
+
+
+def main():
+    for amendments, assays in (0, 0), (20_000, 0), (20_000, 5000):
+        scenario = long_scenario(amendments, assays)
+        output = stockpile("run", "-", "--loss", "30", input=scenario)
+        check_output(output, scenario, has_amendments=amendments > 0, has_assays=assays > 0)
+
+
+main()
