@@ -75,6 +75,7 @@ None.
 - Steps with the same time happen as listed. A step that changes nothing, such as crashing a node that's
   down, is passed over.
 - A transfer from a pile to itself is refused.
+- A byte order mark at the start of a file is ignored, and so is a second one.
 - Hours go up to 2^32 - 1.
 - An amendment's ticket has to come from a step that happens earlier, wherever that is in the file. A
   step's own time decides that, and not its `weighed` time. Tickets and kinds are checked once every line

@@ -39,11 +39,18 @@ type Parser {
 }
 
 pub fn parse(text: Str) -> Scenario {
-  var parser = Parser {}
+  parse_lines(with_line_feeds(without_byte_order_mark(text)).lines())
+}
 
-  // `lines` doesn't end a line at a bare CR.
-  unified = text.replace("\r\n", "\n").replace("\r", "\n")
-  lines = unified.trim_prefix("\u{feff}").lines()
+// Some Windows editors start a file with this mark, which isn't part of its first word. `Str.lines`
+// drops one too, so a file that was marked twice is still read.
+fn without_byte_order_mark(text: Str) -> Str { text.trim_prefix("\u{feff}") }
+
+// Makes every line ending an LF, since `Str.lines` doesn't end a line at a bare CR.
+fn with_line_feeds(text: Str) -> Text { text.replace("\r\n", "\n").replace("\r", "\n") }
+
+fn parse_lines(lines: [Str]) -> Scenario {
+  var parser = Parser {}
   for index, line in lines {
     words = without_comment(line, is_step: not parser.piles.is_empty()).words().list()
     if words.is_empty() { continue }

@@ -28,6 +28,10 @@ test "a file from Windows is read" {
   expect parse("\u{feff}stations a\r\npiles b\r\n").mine == Mine { stations: ["a"], piles: ["b"] }
 }
 
+test "a file that was given a byte order mark twice is read" {
+  expect parse("\u{feff}\u{feff}" + header) == parse(header)
+}
+
 test "the stations and the piles come first" {
   expect parse("") fails InvalidLine { line_number: 1, problem: :no_stations }
   expect parse("stations\n") fails InvalidLine { line_number: 1, problem: :no_stations }
