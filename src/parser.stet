@@ -30,6 +30,9 @@ pub data InvalidLine { line_number: Int, problem: Problem }
 // Gives each name's number.
 type Names = Map<Text, Size>
 
+// The actions whose next word is a ticket's name.
+type AmendmentWord = correct | void | assay
+
 type Parser {
   stations: Names = Map(),
   piles: Names = Map(),
@@ -73,7 +76,8 @@ fn parse_lines(lines: [Str]) -> Scenario {
 fn without_comment(line: Str, is_step: Bool) -> Str {
   (start, some(rest)) = line.cut('#') else return line
   if is_step
-      and start.words().list() is [_, _, "correct" | "void" | "assay", name]
+      and start.words().list() is [_, _, action, name]
+      and AmendmentWord.from_name(action) is not none
       and start.ends_with(name) {
     return line[..start.size + 1 + rest.find_or_end('#')]
   }
@@ -153,19 +157,19 @@ fn Parser.step(self, words: [Str]) -> Step {
 
 fn Parser.action(self, words: [Str], now: Time) -> Action {
   if words is [word] and Control.from_name(word) is some(control) { return :control(control) }
-  if words is ["correct" | "void" | "assay", ..] { return @amendment(words) }
+  if AmendmentWord.from_name(words[0]) is some(word) { return @amendment(word, words[1..]) }
   time_word = weighed_time_word(words) else return :weigh(now, @movement(words))
   weighed_at = parse_time(time_word) else fail Problem.bad_time
   if weighed_at > now { fail Problem.weighed_later }
   :weigh(weighed_at, @movement(words[..words.size - 2]))
 }
 
-fn Parser.amendment(self, words: [Str]) -> Action {
-  if weighed_time_word(words) is not none { fail Problem.amended_time }
-  match words {
-    ["void", ticket] => :amend(@ticket(ticket), :rewrite(:void))
-    ["correct", ticket, ..] => :amend(@ticket(ticket), :rewrite(@movement(words[2..])))
-    ["assay", ticket, phosphate] => :amend(@ticket(ticket), :assay(parse_weight(phosphate)))
+fn Parser.amendment(self, word: AmendmentWord, operands: [Str]) -> Action {
+  if weighed_time_word(operands) is not none { fail Problem.amended_time }
+  match (word, operands) {
+    (:void, [ticket]) => :amend(@ticket(ticket), :rewrite(:void))
+    (:correct, [ticket, ..]) => :amend(@ticket(ticket), :rewrite(@movement(operands[1..])))
+    (:assay, [ticket, phosphate]) => :amend(@ticket(ticket), :assay(parse_weight(phosphate)))
     else => fail Problem.bad_action
   }
 }
