@@ -33,11 +33,12 @@ type Names = Map<Text, Size>
 // The actions whose next word is a ticket's name.
 type AmendmentWord = correct | void | assay
 
+type StepLine { line_number: Int, step: Step }
+
 type Parser {
   stations: Names = Map(),
   piles: Names = Map(),
-  steps: List<Step> = [],
-  line_numbers: List<Int> = [],  // There's one for each step.
+  step_lines: List<StepLine> = [],
   loaded: Int = 0,
 }
 
@@ -67,9 +68,10 @@ fn parse_lines(lines: [Str]) -> Scenario {
     fail InvalidLine { line_number: lines.size + 1, problem }
   }
 
-  parser.check_amendments()
+  steps = parser.step_lines.map(line => line.step)
+  check_amendments(take parser.step_lines, parser.stations.size)
   mine = Mine { stations: parser.stations.keys(), piles: parser.piles.keys() }
-  Scenario { mine, steps: parser.steps }
+  Scenario { mine, steps }
 }
 
 // A `#` starts a comment, unless it's the one in the name of the ticket that a step amends.
@@ -100,17 +102,17 @@ fn Parser.read_line(edit self, words: [Str], line_number: Int) {
       @loaded = @loaded.checked_add(ore.rock) else fail Problem.too_much_rock
     }
 
-    @steps.push(step)
-    @line_numbers.push(line_number)
+    @step_lines.push(StepLine { line_number, step })
   }
 }
 
 // Steps may be listed in any order, so no ticket's name is known until they've all been read.
-fn Parser.check_amendments(self) {
-  if not @steps.any(step => step.action is :amend(_, _)) { return }
-  var issued = List.filled(@stations.size, List<Movement>())
-  for at in List.filled_by(@steps.size, at => at).sorted_by(at => @steps[at].time) {
-    (step, line_number) = (@steps[at], @line_numbers[at])
+fn check_amendments(take lines: List<StepLine>, station_count: Size) {
+  if not lines.any(line => line.step.action is :amend(_, _)) { return }
+  var issued = List.filled(station_count, List<Movement>())
+  lines.sort_by(line => line.step.time)
+  for line in lines {
+    StepLine { line_number, step } = line
     match step.action {
       :weigh(_, movement) => issued[step.station].push(movement)
       :amend(ticket, change) => {
