@@ -27,11 +27,6 @@ None.
 ## Other rules
 
 ### Ore
-- A weight of rock includes its phosphate, so 1,000 kg of rock with 300 kg of phosphate has a grade of 30%.
-- A removal that's larger than its pile takes all that the pile holds, and is short by the rest. A load
-  that's weighed after it never makes up the difference.
-- A record is late if the node already has one that comes after it.
-- A weighing at a station that's down waits on paper. It's keyed in at the restart, with its own time.
 - Piles start empty.
 - Half a kilogram of phosphate rounds up, in favor of the removal.
 - The stations' clocks are trusted, and a tie between stations goes by the `stations` line. So a removal

@@ -55,6 +55,10 @@ fn refusal(message: Str) -> CommandResult {
 
 // --- Whole runs, whose output is kept in a file ---
 
+test "the README's first example prints what's kept beside it" with scenarios {
+  expect run_scenario(kept_file("forgotten-load.txt")) == kept_outcome("forgotten-load")
+}
+
 test "the example prints what's kept beside it, from a file or from standard input" with scenarios {
   expect stockpile("run example") == kept_outcome("late-load")
   expect run_scenario(kept_file("late-load.txt")) == kept_outcome("late-load")
@@ -108,7 +112,7 @@ test "a carriage return ends a line, and its comment" with scenarios {
       "stations pit lab\npiles north\n06:00 pit load north 40000 8000\n# lab sheet\r09:00 lab assay pit#1 14000\n",
     ),
     (
-      "blend",
+      "two-loads",
       "stations pit port\rpiles north\r\r06:00 pit load north 40000 8000 # first\r07:00 pit load north 40000 16000\r08:00 port ship north 20000\r",
     ),
     (
